@@ -1,0 +1,102 @@
+// Devices, and the rule for which of them fit in one rack together.
+import ./geometry { Span, Volume, opening_width }
+
+// Any number in an inventory. Four digits are far more than a real rack needs.
+pub type Measure = Int where 1 <= it <= 9999
+
+pub type Side = front | rear
+
+pub data Cabinet { name: Text, height: Measure, depth: Measure }
+
+pub data Device {
+  name: Text,
+  line: Int,   // Its line in the inventory, which tells apart two devices of the same name.
+  side: Side,  // The rails that it's screwed to.
+  units: Span,
+  across: Span,
+  depth: Measure,
+}
+
+// The space that the device takes up, starting from the rails that hold it.
+pub fn Device.body(self, cabinet: Cabinet) -> Volume {
+  along = match @side {
+    :front => Span { start: 0, end: @depth }
+    :rear => Span { start: cabinet.depth - @depth, end: cabinet.depth }
+  }
+
+  Volume { units: @units, across: @across, along }
+}
+
+pub fn Cabinet.holds(self, volume: Volume) -> Bool {
+  volume.units.is_within(1, @height + 1)
+    and volume.across.is_within(0, opening_width)
+    and volume.along.is_within(0, @depth)
+}
+
+pub fn is_clash(cabinet: Cabinet, a: Device, b: Device) -> Bool {
+  claim result == a.body(cabinet).overlaps(b.body(cabinet))
+
+  widths_leave_room = not a.across.overlaps(b.across)
+  depths_leave_room = a.side != b.side and a.depth + b.depth <= cabinet.depth
+  a.units.overlaps(b.units) and not widths_leave_room and not depths_leave_room
+}
+
+// Two devices that need the same space, by their positions in the list of devices.
+pub data Clash { first: Int, second: Int }
+
+pub fn find_clashes(cabinet: Cabinet, devices: [Device]) -> List<Clash> {
+  // Every clash is found, and nothing else is.
+  claim every second in 0..devices.size {
+    every first in 0..second {
+      if is_clash(cabinet, devices[first], devices[second]) { result.has(Clash { first, second }) }
+    }
+  }
+
+  claim every clash in result {
+    0 <= clash.first < clash.second < devices.size
+      and is_clash(cabinet, devices[clash.first], devices[clash.second])
+  }
+
+  var clashes = List<Clash>()
+  for second in 0..devices.size {
+    for first in 0..second {
+      if is_clash(cabinet, devices[first], devices[second]) {
+        clashes.push(Clash { first, second })
+      }
+    }
+  }
+
+  clashes
+}
+
+spec fn are_inside(cabinet: Cabinet, devices: [Device]) -> Bool {
+  every device in devices { cabinet.holds(device.body(cabinet)) }
+}
+
+spec fn are_apart(cabinet: Cabinet, devices: [Device]) -> Bool {
+  every second in 0..devices.size {
+    every first in 0..second {
+      not devices[first].body(cabinet).overlaps(devices[second].body(cabinet))
+    }
+  }
+}
+
+// A cabinet whose devices all fit. Only a Rack can be drawn.
+pub type Rack { pub readonly cabinet: Cabinet, pub readonly devices: List<Device> }
+  claim are_inside(@cabinet, @devices)
+  claim are_apart(@cabinet, @devices)
+
+pub data DoesNotFit { sticking_out: List<Device>, clashes: List<Clash> }
+
+pub fn Rack.new(cabinet: Cabinet, devices: [Device]) -> Rack {
+  claim succeeds == (are_inside(cabinet, devices) and are_apart(cabinet, devices))
+  claim if succeeds { result.cabinet == cabinet and result.devices == devices }
+
+  sticking_out = devices.filter(device => not cabinet.holds(device.body(cabinet)))
+  clashes = find_clashes(cabinet, devices)
+  if not sticking_out.is_empty() or not clashes.is_empty() {
+    fail DoesNotFit { sticking_out, clashes }
+  }
+
+  Rack { cabinet, devices: devices.list() }
+}
