@@ -14,6 +14,12 @@ pub fn Span.overlaps(self, other: Span) -> Bool { @start < other.end and other.s
 
 pub fn Span.is_within(self, start: Int, end: Int) -> Bool { start <= @start and @end <= end }
 
+pub fn Span.shared_with(self, other: Span) -> Span {
+  require @overlaps(other)
+
+  Span { start: max(@start, other.start), end: min(@end, other.end) }
+}
+
 pub data Volume {
   units: Span,   // The lowest unit is 1.
   across: Span,  // From the left rail, as seen from the front.

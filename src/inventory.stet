@@ -1,0 +1,155 @@
+// Reads the text of an inventory. README.md describes the format.
+import unicode
+import ./geometry { opening_width }
+import ./rack { Cabinet, Measure, Side }
+
+// A device as the inventory lists it, before it has been given a place.
+pub data Item {
+  name: Text,
+  line: Int,
+  height: Measure,
+  width: Measure,
+  depth: Measure,
+  side: Side,
+  level: Measure,  // Its lowest unit.
+  offset: Size,    // From the left rail, as seen from the front.
+}
+
+pub data Listing { cabinet: Cabinet, line: Int, items: List<Item> }
+
+pub data Problem { line: Int, message: Text }
+
+// A mistake in the line that's being read.
+data Mistake { message: Text }
+
+// A line such as `rack Comms A height=42 depth=800`, without its first word.
+data Heading { name: Text, settings: Map<Text, Text> }
+
+fn parse_heading(kind: Str, words: [Str], known: [Str]) -> Heading {
+  name_size = words.find_where(word => word.has('=')) else words.size
+  if name_size == 0 {
+    fail Mistake { message: "a {kind} needs a name before its settings" }
+  }
+
+  var settings = Map<Text, Text>()
+  for word in words[name_size..] {
+    (key, some(value)) = word.cut('=')
+      else fail Mistake { message: "expected a setting such as depth=300, but found '{word}'" }
+    if not known.has(key) {
+      fail Mistake { message: "a {kind} has no setting '{key}', only {known.join(", ")}" }
+    }
+
+    if settings.has(key) { fail Mistake { message: "{key} is given twice" } }
+    settings[key] = value
+  }
+
+  Heading { name: words[..name_size].join(" "), settings }
+}
+
+fn parse_measure(text: Str) -> Measure? { Measure.of(try text.parse_digits(10)) }
+
+// The value may end with its unit, as in 2U or 300mm.
+fn Heading.measure(self, key: Str, unit: Str) -> Measure {
+  value = @settings.get(key) else fail Mistake { message: "{key}= is missing" }
+  parse_measure(value.lower_ascii().trim_suffix(unit))
+    else fail Mistake { message: "{key} must be a whole number from 1 to 9999, not '{value}'" }
+}
+
+fn parse_width(text: Str) -> Measure {
+  match text {
+    "full" => opening_width
+    "half" => opening_width / 2
+    "third" => opening_width / 3
+    else => {
+      if parse_measure(text.trim_suffix("mm")) is some(width) and width <= opening_width {
+        return width
+      }
+
+      fail Mistake {
+        message: "width must be full, half, third or 1 to {opening_width} mm, not '{text}'",
+      }
+    }
+  }
+}
+
+fn parse_offset(text: Str, width: Measure) -> Size {
+  spare = opening_width - width
+  match text {
+    "left" => 0
+    "center" => spare / 2
+    "right" => spare
+    else => {
+      if text.trim_suffix("mm").parse_digits(10) is some(offset) and offset <= spare {
+        return Int(offset)
+      }
+
+      fail Mistake { message: "align must be left, center, right or 0 to {spare} mm, not '{text}'" }
+    }
+  }
+}
+
+fn parse_item(words: [Str], line: Int) -> Item {
+  heading = parse_heading("device", words, ["height", "width", "depth", "side", "at", "align"])
+  width = parse_width(heading.settings.get("width") else "full")
+  side_name = heading.settings.get("side") else "front"
+  side = Side.from_name(side_name)
+    else fail Mistake { message: "side must be front or rear, not '{side_name}'" }
+
+  Item {
+    name: heading.name,
+    line,
+    height: heading.measure("height", "u"),
+    width,
+    depth: heading.measure("depth", "mm"),
+    side,
+    level: heading.measure("at", "u"),
+    offset: parse_offset(heading.settings.get("align") else "left", width),
+  }
+}
+
+fn parse_cabinet(words: [Str]) -> Cabinet {
+  heading = parse_heading("rack", words, ["height", "depth"])
+  Cabinet {
+    name: heading.name,
+    height: heading.measure("height", "u"),
+    depth: heading.measure("depth", "mm"),
+  }
+}
+
+// A comment starts at a # that begins the line or stands alone, so "Server #2" is a name.
+fn words_before_comment(text: Str) -> List<Str> {
+  var words = unicode.words(text)
+  if words.first() is some(first) and first.starts_with("#") { return [] }
+  if words.find("#") is some(at) { words.truncate(at) }
+  words
+}
+
+fn read_line(edit listings: List<Listing>, text: Str, line: Int) {
+  words = words_before_comment(text)
+  if words.any(word => word.chars.any(c => c.is_unsafe_to_print())) {
+    fail Mistake { message: "this line has a control character" }
+  }
+
+  keyword = words.first() else return
+  match keyword {
+    "rack" => listings.push(Listing { cabinet: parse_cabinet(words[1..]), line, items: [] })
+    "device" => {
+      edit listing = listings.last() else fail Mistake { message: "a device needs a rack above it" }
+      listing.items.push(parse_item(words[1..], line))
+    }
+    else => fail Mistake { message: "a line starts with rack or device, not '{keyword}'" }
+  }
+}
+
+// Fails with a Problem at the first mistake.
+pub fn parse(text: Str) -> List<Listing> {
+  var listings = List<Listing>()
+  for index, line_text in text.trim_prefix("\u{feff}").lines() {
+    line = index + 1
+    read_line(edit listings, line_text, line) catch mistake {
+      fail Problem { line, message: mistake.message }
+    }
+  }
+
+  listings
+}

@@ -1,0 +1,68 @@
+fn item(settings: Str) -> Item {
+  parse("rack A height=9 depth=600\ndevice d {settings}")[0].items[0]
+}
+
+fn problem(text: Str) -> Text {
+  _ = parse(text) catch e { return "{e.line}: {e.message}" }
+  "no problem"
+}
+
+test "reads racks and devices, past comments, blank lines and a byte-order mark" {
+  text = "\u{feff}#Site\r\nrack Comms  A height=42U depth=800mm\r\n\r\n"
+    + "\tdevice Server #2 at=3 height=2 width=half align=right depth=500 side=rear # new\n"
+    + "rack B depth=300 height=6"
+  server = Item {
+    name: "Server #2",
+    line: 4,
+    height: 2,
+    width: 225,
+    depth: 500,
+    side: :rear,
+    level: 3,
+    offset: 225,
+  }
+
+  expect parse(text) == [
+    Listing {
+      cabinet: Cabinet { name: "Comms A", height: 42, depth: 800 },
+      line: 2,
+      items: [server],
+    },
+    Listing { cabinet: Cabinet { name: "B", height: 6, depth: 300 }, line: 5, items: [] },
+  ]
+}
+
+test "a device is full width and at the front unless it says otherwise" {
+  expect item("at=1 height=1 depth=50") is Item { width: 450, side: :front, .. }
+}
+
+test "widths and positions may be words or millimetres" {
+  expect item("at=1 height=1 depth=50 width=third align=center").offset == 150
+  expect item("at=1 height=1 depth=50 width=100mm align=right").offset == 350
+  expect item("at=1 height=1 depth=50 width=100 align=350mm").offset == 350
+  expect item("at=1 height=1 depth=50 width=450 align=0").offset == 0
+}
+
+test problem {
+  "shelf A"                          => "1: a line starts with rack or device, not 'shelf'"
+  "device d at=1 height=1 depth=1"   => "1: a device needs a rack above it"
+  "rack height=1 depth=1"            => "1: a rack needs a name before its settings"
+  "rack A height=1"                  => "1: depth= is missing"
+  "rack A height=1 height=2"         => "1: height is given twice"
+  "rack A height=1 deep"             => "1: expected a setting such as depth=300, but found 'deep'"
+  "rack A colour=red"                => "1: a rack has no setting 'colour', only height, depth"
+  "\nrack A height=0 depth=1"        => "2: height must be a whole number from 1 to 9999, not '0'"
+  "rack A height=1.5 depth=1"        => "1: height must be a whole number from 1 to 9999, not '1.5'"
+  "rack A height=1 depth=10000"      => "1: depth must be a whole number from 1 to 9999, not '10000'"
+  "rack A\u{1b}[2J height=1 depth=1" => "1: this line has a control character"
+}
+
+fn device_problem(settings: Str) -> Text {
+  problem("rack A height=9 depth=600\ndevice d at=1 height=1 depth=50 {settings}")
+}
+
+test device_problem {
+  "side=top"             => "2: side must be front or rear, not 'top'"
+  "width=451"            => "2: width must be full, half, third or 1 to 450 mm, not '451'"
+  "width=half align=226" => "2: align must be left, center, right or 0 to 225 mm, not '226'"
+}

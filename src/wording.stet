@@ -1,0 +1,30 @@
+// How places in a rack are put into words, for messages and sheets alike.
+import ./geometry { Span, opening_width }
+
+pub fn units_text(units: Span) -> Text {
+  if units.length() == 1 { "U{units.start}" } else { "U{units.start}-{units.end - 1}" }
+}
+
+// Left and right are as seen from the front.
+pub fn across_text(across: Span) -> Text {
+  half = opening_width / 2
+  third = opening_width / 3
+  named = [
+    (0, opening_width, "full width"),
+    (0, half, "left half"),
+    (half, opening_width, "right half"),
+    (0, third, "left third"),
+    (third, 2 * third, "middle third"),
+    (2 * third, opening_width, "right third"),
+  ]
+  for (start, end, name) in named {
+    if across.start == start and across.end == end { return name }
+  }
+
+  "{across.start}-{across.end} mm from left"
+}
+
+expect units_text(Span { start: 3, end: 4 }) == "U3"
+expect units_text(Span { start: 3, end: 6 }) == "U3-5"
+expect across_text(Span { start: 225, end: 450 }) == "right half"
+expect across_text(Span { start: 100, end: 450 }) == "100-450 mm from left"
