@@ -3,10 +3,11 @@ import cli
 import io
 import system
 import ./placement
+import ./report
 
 // Draws front, rear and side views of equipment racks, down to each socket.
 type Command =
-  | check(inventory: cli.File)  // name any clashes
+  | check(inventory: cli.File)  // name any clashes, or list the free spaces
 
 Command is cli.Cli
 
@@ -28,6 +29,6 @@ fn main() -> u8 {
     return refused_code
   }
 
-  for rack in racks { Console.print("Rack {rack.cabinet.name}: everything fits") }
+  Console.print(racks.map(rack => report.text(rack)).join("\n").trim_end())
   0
 }

@@ -30,10 +30,38 @@ const clash_messages = """
 
   """
 
-test "check accepts devices that share a level" with scenarios {
+const fitting_report = """
+  Rack A: 2U occupied + 2U free = 4U
+  Usable depth  Units  Height  Width       Mount from
+        600 mm  U3-4       2U  full width  either side
+        500 mm  U2         1U  full width  front
+
+  """
+
+test "check accepts devices that share a level, and lists what's free" with scenarios {
   with_inventory(fitting, () => {
-    expect run_command("check in") == CommandResult { stdout: "Rack A: everything fits\n" }
+    expect run_command("check in") == CommandResult { stdout: fitting_report }
   })
+}
+
+test "check lists the room behind shallow devices, and says when there's none" with scenarios {
+  inventory = """
+    rack A height=2 depth=600
+    device a at=1 height=2 width=half depth=300
+    device b at=1 height=2 width=half align=right depth=300
+    rack B height=1 depth=600
+    device c at=1 height=1 depth=600
+    """
+  expected = """
+    Rack A: 2U occupied + 0U free = 2U
+    Usable depth  Units  Height  Width       Mount from
+          300 mm  U1-2       2U  full width  rear
+
+    Rack B: 1U occupied + 0U free = 1U
+    No free space.
+
+    """
+  with_inventory(inventory, () => { expect run_command("check in").stdout == expected })
 }
 
 test "check names every clash in every rack" with scenarios {

@@ -1,7 +1,7 @@
 // Small racks for generated tests. Sizes come in coarse steps, so that devices often touch or
 // overlap, and so that a model can treat the rack as a grid of cells.
 import ./geometry { Span }
-import ./rack { Cabinet, Device, Side }
+import ./rack { Cabinet, Device, Rack, Side }
 
 pub const cell_width = 75
 pub const cell_depth = 100
@@ -57,4 +57,19 @@ pub fn share_a_cell(a: Device, b: Device) -> Bool {
   }
 
   false
+}
+
+// A rack of the sketched devices, without each one that clashes with an earlier one.
+pub fn rack_of(sketches: [Sketch]) -> Rack {
+  var devices = List<Device>()
+  for sketch in sketches {
+    device = sketch.device()
+    if not devices.any(other => share_a_cell(device, other)) { devices.push(device) }
+  }
+
+  Rack(cabinet(), devices)
+}
+
+pub fn is_filled(rack: Rack, unit: Int, column: Int, layer: Int) -> Bool {
+  rack.devices.any(device => fills(device, unit, column, layer))
 }

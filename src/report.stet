@@ -1,0 +1,34 @@
+// What the check command prints about a rack.
+import unicode
+import ./rack { Rack }
+import ./space
+import ./wording { across_text, units_text }
+
+pub fn tally_text(rack: Rack) -> Text {
+  counts = space.tally(rack)
+  "{counts.occupied}U occupied + {counts.free}U free = {rack.cabinet.height}U"
+}
+
+pub const space_headings: List<Text> = ["Usable depth", "Units", "Height", "Width", "Mount from"]
+
+// The free spaces, with a cell for each of `space_headings`.
+pub fn space_rows(rack: Rack) -> List<List<Text>> {
+  space.free_spaces(rack).map(free => [
+    "{free.along.length()} mm",
+    units_text(free.units),
+    "{free.units.length()}U",
+    across_text(free.across),
+    "{space.access(rack.cabinet, free).text}",
+  ])
+}
+
+pub fn text(rack: Rack) -> Text {
+  rows = space_rows(rack)
+  spaces = if rows.is_empty() {
+    "No free space.\n"
+  } else {
+    unicode.format_table([space_headings] + rows, [:right, :left, :right, :left, :left])
+  }
+
+  "Rack {rack.cabinet.name}: {tally_text(rack)}\n{spaces}"
+}
