@@ -11,8 +11,8 @@ pub data Item {
   width: Measure,
   depth: Measure,
   side: Side,
-  level: Measure,  // Its lowest unit.
-  offset: Size,    // From the left rail, as seen from the front.
+  level: Measure?,  // Its lowest unit.
+  offset: Size?,    // From the left rail, as seen from the front.
 }
 
 pub data Listing { cabinet: Cabinet, line: Int, items: List<Item> }
@@ -95,6 +95,7 @@ fn parse_item(words: [Str], line: Int) -> Item {
   side = Side.from_name(side_name)
     else fail Mistake { message: "side must be front or rear, not '{side_name}'" }
 
+  level: Measure? = if heading.settings.has("at") { heading.measure("at", "u") } else { none }
   Item {
     name: heading.name,
     line,
@@ -102,8 +103,8 @@ fn parse_item(words: [Str], line: Int) -> Item {
     width,
     depth: heading.measure("depth", "mm"),
     side,
-    level: heading.measure("at", "u"),
-    offset: parse_offset(heading.settings.get("align") else "left", width),
+    level,
+    offset: heading.settings.get("align").map(text => parse_offset(text, width)),
   }
 }
 

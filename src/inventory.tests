@@ -33,7 +33,8 @@ test "reads racks and devices, past comments, blank lines and a byte-order mark"
 }
 
 test "a device is full width and at the front unless it says otherwise" {
-  expect item("at=1 height=1 depth=50") is Item { width: 450, side: :front, .. }
+  expect item("height=1 depth=50")
+    is Item { width: 450, side: :front, level: none, offset: none, .. }
 }
 
 test "widths and positions may be words or millimetres" {

@@ -47,13 +47,14 @@ test "check accepts devices that share a level, and lists what's free" with scen
 test "check lists the room behind shallow devices, and says when there's none" with scenarios {
   inventory = """
     rack A height=2 depth=600
-    device a at=1 height=2 width=half depth=300
+    device a height=2 width=half depth=300
     device b at=1 height=2 width=half align=right depth=300
     rack B height=1 depth=600
     device c at=1 height=1 depth=600
     """
   expected = """
     Rack A: 2U occupied + 0U free = 2U
+    Placed 'a' at U1-2, left half
     Usable depth  Units  Height  Width       Mount from
           300 mm  U1-2       2U  full width  rear
 

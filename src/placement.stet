@@ -1,7 +1,7 @@
 // Puts the items of an inventory in their rack, and explains why if they don't fit.
-import ./geometry { Span }
+import ./geometry { Span, opening_width }
 import ./inventory { Item, Listing, Problem }
-import ./rack { Cabinet, Device, Rack }
+import ./rack { Cabinet, Device, Rack, is_clash }
 import ./wording { units_text }
 
 pub data Refusal { problems: List<Problem> }
@@ -14,7 +14,67 @@ fn device_at(item: Item, level: Int, offset: Int) -> Device {
     units: Span { start: level, end: level + item.height },
     across: Span { start: offset, end: offset + item.width },
     depth: item.depth,
+    is_place_chosen: has_open_place(item),
   }
+}
+
+fn has_open_place(item: Item) -> Bool {
+  item.level is none or (item.offset is none and item.width < opening_width)
+}
+
+// The lowest place that the item's own settings allow, and the leftmost at that level. Such a place
+// always touches the cabinet or another device, below and on the left, so only those are tried.
+fn first_fit(cabinet: Cabinet, placed: [Device], item: Item) -> Device? {
+  levels = if item.level is some(level) {
+    [Int(level)].list()
+  } else {
+    ascending([1] + placed.map(device => device.units.end))
+  }
+
+  for level in levels {
+    units = Span { start: level, end: level + item.height }
+    neighbours = placed.filter(device => device.units.overlaps(units))
+    offsets = if item.offset is some(offset) {
+      [Int(offset)].list()
+    } else {
+      ascending([0] + neighbours.map(device => device.across.end))
+    }
+
+    for offset in offsets {
+      device = device_at(item, level, offset)
+      is_clear = not neighbours.any(other => is_clash(cabinet, device, other))
+      if is_clear and cabinet.holds(device.body(cabinet)) { return device }
+    }
+  }
+
+  none
+}
+
+fn ascending(numbers: [Int]) -> List<Int> { Set.of(numbers).keys().sorted() }
+
+data Arrangement { devices: List<Device>, left_over: List<Item> }
+
+// Items with less freedom go first. One whose level is given goes there even if it doesn't fit, so
+// that what it clashes with can be named.
+fn arrange(listing: Listing) -> Arrangement {
+  var devices = List<Device>(), left_over = List<Item>()
+  for item in listing.items.sorted_by(item => (item.level is none, has_open_place(item))) {
+    if first_fit(listing.cabinet, devices, item) is some(device) {
+      devices.push(device)
+    } else if item.level is some(level) {
+      devices.push(device_at(item, level, item.offset else 0))
+    } else {
+      left_over.push(item)
+    }
+  }
+
+  Arrangement { devices: devices.sorted_by(device => device.line), left_over }
+}
+
+fn no_room_problem(cabinet: Cabinet, item: Item) -> Problem {
+  size = "{item.height}U, {item.width} mm wide, {item.depth} mm deep"
+  message = "'{item.name}' ({size}) finds no room at the {item.side} of rack '{cabinet.name}'"
+  Problem { line: item.line, message }
 }
 
 // Widths and offsets are checked as they're read, so only the depth or the height can be at fault.
@@ -44,14 +104,19 @@ fn clash_problem(cabinet: Cabinet, first: Device, second: Device) -> Problem {
 // Fails with every problem that the rack has, in the order of the inventory's lines.
 pub fn build(listing: Listing) -> Rack {
   cabinet = listing.cabinet
-  devices = listing.items.map(item => device_at(item, item.level, item.offset))
-  Rack(cabinet, devices) catch misfit {
-    problems = misfit.sticking_out.map(device => sticking_out_problem(cabinet, device))
-      + misfit.clashes.map(
-        clash => clash_problem(cabinet, devices[clash.first], devices[clash.second])
-      )
-    fail Refusal { problems: problems.sorted_by(problem => problem.line) }
+  Arrangement { devices, left_over } = arrange(listing)
+  var problems = left_over.map(item => no_room_problem(cabinet, item))
+  {
+    rack = Rack(cabinet, devices)
+    if problems.is_empty() { return rack }
+  } catch misfit {
+    for device in misfit.sticking_out { problems.push(sticking_out_problem(cabinet, device)) }
+    for clash in misfit.clashes {
+      problems.push(clash_problem(cabinet, devices[clash.first], devices[clash.second]))
+    }
   }
+
+  fail Refusal { problems: problems.sorted_by(problem => problem.line) }
 }
 
 // Reads an inventory. Fails with its first mistake of form, or else with all that doesn't fit.

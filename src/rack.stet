@@ -15,6 +15,7 @@ pub data Device {
   units: Span,
   across: Span,
   depth: Measure,
+  is_place_chosen: Bool = false,  // The inventory left its level or its offset to the program.
 }
 
 // The space that the device takes up, starting from the rails that hold it.

@@ -30,5 +30,13 @@ pub fn text(rack: Rack) -> Text {
     unicode.format_table([space_headings] + rows, [:right, :left, :right, :left, :left])
   }
 
-  "Rack {rack.cabinet.name}: {tally_text(rack)}\n{spaces}"
+  var chosen = ""
+  for device in rack.devices {
+    if not device.is_place_chosen { continue }
+    chosen.add(
+      "Placed '{device.name}' at {units_text(device.units)}, {across_text(device.across)}\n"
+    )
+  }
+
+  "Rack {rack.cabinet.name}: {tally_text(rack)}\n{chosen}{spaces}"
 }

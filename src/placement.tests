@@ -1,0 +1,61 @@
+import ./samples { Sketch, Sketches, cell_width, grid_size }
+import ./wording { across_text }
+
+// Where each device of a 3U rack ends up, or else the problems.
+fn outcome(devices: [Str]) -> Text {
+  text = "rack A height=3 depth=600\n" + devices.map(device => "device {device}").join("\n")
+  racks = racks_in(text) catch refusal {
+    return refusal.problems.map(problem => problem.message).join("; ")
+  }
+
+  racks[0].devices
+    .map(device => "{units_text(device.units)} {across_text(device.across)}")
+    .join("; ")
+}
+
+test "half-width devices at one level go side by side" {
+  half = "h at=2 height=1 width=half depth=100"
+  expect outcome([half, half]) == "U2 left half; U2 right half"
+  expect outcome([half, "{half} align=left"]) == "U2 right half; U2 left half"
+  expect outcome([half, half, half]).starts_with("'h' clashes with 'h' (line 2) at U2")
+}
+
+test "a device with no level takes the lowest room, around those that have one" {
+  expect outcome([
+    "a height=2 depth=400",
+    "b at=1 height=1 depth=400",
+    "c height=1 depth=200 side=rear",
+  ]) == "U2-3 full width; U1 full width; U1 full width"
+}
+
+test "a device that finds no room is named, along with any clash" {
+  fixed = "b at=2 height=1 depth=400"
+  no_room = "'a' (2U, 450 mm wide, 400 mm deep) finds no room at the front of rack 'A'"
+  expect outcome(["a height=2 depth=400", fixed]) == no_room
+  expect outcome(["a height=2 depth=400", fixed, fixed]).starts_with("{no_room}; 'b' clashes")
+}
+
+test "the first fit is what trying every cell would find" (sketches: Sketches, wanted: Sketch) {
+  rack = samples.rack_of(sketches)
+  shape = wanted.device()
+  item = Item {
+    name: "new",
+    line: 1,
+    height: shape.units.length(),
+    width: shape.across.length(),
+    depth: shape.depth,
+    side: shape.side,
+    level: none,
+    offset: none,
+  }
+
+  var fits = List<Device>()
+  for level in 1..=grid_size + 1 - item.height {
+    for offset in 0..=450 - item.width by cell_width {
+      device = device_at(item, level, offset)
+      if not rack.devices.any(other => samples.share_a_cell(device, other)) { fits.push(device) }
+    }
+  }
+
+  expect first_fit(rack.cabinet, rack.devices, item) == fits.first()
+}
