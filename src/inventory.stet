@@ -1,6 +1,7 @@
 // Reads the text of an inventory. README.md describes the format.
 import unicode
 import ./geometry { opening_width }
+import ./panel { Group, Kind, Order, Row }
 import ./rack { Cabinet, Measure, Side }
 
 // A device as the inventory lists it, before it has been given a place.
@@ -13,6 +14,9 @@ pub data Item {
   side: Side,
   level: Measure?,  // Its lowest unit.
   offset: Size?,    // From the left rail, as seen from the front.
+  order: Order = :rows,
+  face: List<Row> = [],
+  back: List<Row> = [],
 }
 
 pub data Listing { cabinet: Cabinet, line: Int, items: List<Item> }
@@ -89,11 +93,16 @@ fn parse_offset(text: Str, width: Measure) -> Size {
 }
 
 fn parse_item(words: [Str], line: Int) -> Item {
-  heading = parse_heading("device", words, ["height", "width", "depth", "side", "at", "align"])
+  known = ["height", "width", "depth", "side", "at", "align", "order"]
+  heading = parse_heading("device", words, known)
   width = parse_width(heading.settings.get("width") else "full")
   side_name = heading.settings.get("side") else "front"
   side = Side.from_name(side_name)
     else fail Mistake { message: "side must be front or rear, not '{side_name}'" }
+
+  order_name = heading.settings.get("order") else "rows"
+  order = Order.from_name(order_name)
+    else fail Mistake { message: "order must be rows or columns, not '{order_name}'" }
 
   level: Measure? = if heading.settings.has("at") { heading.measure("at", "u") } else { none }
   Item {
@@ -105,7 +114,29 @@ fn parse_item(words: [Str], line: Int) -> Item {
     side,
     level,
     offset: heading.settings.get("align").map(text => parse_offset(text, width)),
+    order,
   }
+}
+
+// Reads a group such as "24 rj45".
+fn parse_group(text: Str) -> Group {
+  [count_text, kind_name] = text.words().list() else fail Mistake {
+    message: "expected a count and a kind such as 24 rj45, not '{text.trim()}'",
+  }
+
+  count = parse_measure(count_text)
+    else fail Mistake { message: "a count must be from 1 to 9999, not '{count_text}'" }
+  kind = Kind.from_name(kind_name.lower_ascii()) else {
+    kinds = Kind.all.map(known => "{known.name}").join(", ")
+    fail Mistake { message: "'{kind_name}' isn't a kind of socket. The kinds are {kinds}" }
+  }
+
+  Group { kind, count }
+}
+
+fn parse_row(words: [Str]) -> Row {
+  text = words.join(" ")
+  Row { groups: text.split(',').map(group => parse_group(group)) }
 }
 
 fn parse_cabinet(words: [Str]) -> Cabinet {
@@ -138,7 +169,16 @@ fn read_line(edit listings: List<Listing>, text: Str, line: Int) {
       edit listing = listings.last() else fail Mistake { message: "a device needs a rack above it" }
       listing.items.push(parse_item(words[1..], line))
     }
-    else => fail Mistake { message: "a line starts with rack or device, not '{keyword}'" }
+    "face" | "back" => {
+      no_device = Mistake { message: "a row of sockets needs a device above it" }
+      edit listing = listings.last() else fail no_device
+      edit item = listing.items.last() else fail no_device
+      edit rows = if keyword == "face" { item.face } else { item.back }
+      rows.push(parse_row(words[1..]))
+    }
+    else => fail Mistake {
+      message: "a line starts with rack, device, face or back, not '{keyword}'",
+    }
   }
 }
 

@@ -44,18 +44,31 @@ test "widths and positions may be words or millimetres" {
   expect item("at=1 height=1 depth=50 width=450 align=0").offset == 0
 }
 
+test "rows of sockets belong to the device above them" {
+  switch = item("height=1 depth=50 order=columns\nface 24 RJ45, 2 sfp\nback 1 c14\nface 8 lc")
+  expect switch.order == :columns
+  expect switch.face == [
+    Row { groups: [Group { kind: :rj45, count: 24 }, Group { kind: :sfp, count: 2 }] },
+    Row { groups: [Group { kind: :lc, count: 8 }] },
+  ]
+  expect switch.back == [Row { groups: [Group { kind: :c14, count: 1 }] }]
+  expect device_problem("\nface 1 scart")
+    .contains("'scart' isn't a kind of socket. The kinds are rj45, ")
+}
+
 test problem {
-  "shelf A"                          => "1: a line starts with rack or device, not 'shelf'"
-  "device d at=1 height=1 depth=1"   => "1: a device needs a rack above it"
-  "rack height=1 depth=1"            => "1: a rack needs a name before its settings"
-  "rack A height=1"                  => "1: depth= is missing"
-  "rack A height=1 height=2"         => "1: height is given twice"
-  "rack A height=1 deep"             => "1: expected a setting such as depth=300, but found 'deep'"
-  "rack A colour=red"                => "1: a rack has no setting 'colour', only height, depth"
-  "\nrack A height=0 depth=1"        => "2: height must be a whole number from 1 to 9999, not '0'"
-  "rack A height=1.5 depth=1"        => "1: height must be a whole number from 1 to 9999, not '1.5'"
-  "rack A height=1 depth=10000"      => "1: depth must be a whole number from 1 to 9999, not '10000'"
-  "rack A\u{1b}[2J height=1 depth=1" => "1: this line has a control character"
+  "rack A height=1 depth=1\nface 1 lc" => "2: a row of sockets needs a device above it"
+  "shelf A"                            => "1: a line starts with rack, device, face or back, not 'shelf'"
+  "device d at=1 height=1 depth=1"     => "1: a device needs a rack above it"
+  "rack height=1 depth=1"              => "1: a rack needs a name before its settings"
+  "rack A height=1"                    => "1: depth= is missing"
+  "rack A height=1 height=2"           => "1: height is given twice"
+  "rack A height=1 deep"               => "1: expected a setting such as depth=300, but found 'deep'"
+  "rack A colour=red"                  => "1: a rack has no setting 'colour', only height, depth"
+  "\nrack A height=0 depth=1"          => "2: height must be a whole number from 1 to 9999, not '0'"
+  "rack A height=1.5 depth=1"          => "1: height must be a whole number from 1 to 9999, not '1.5'"
+  "rack A height=1 depth=10000"        => "1: depth must be a whole number from 1 to 9999, not '10000'"
+  "rack A\u{1b}[2J height=1 depth=1"   => "1: this line has a control character"
 }
 
 fn device_problem(settings: Str) -> Text {
@@ -63,6 +76,10 @@ fn device_problem(settings: Str) -> Text {
 }
 
 test device_problem {
+  "order=odd"            => "2: order must be rows or columns, not 'odd'"
+  "\nface"               => "3: expected a count and a kind such as 24 rj45, not ''"
+  "\nface 2 lc 2 sc"     => "3: expected a count and a kind such as 24 rj45, not '2 lc 2 sc'"
+  "\nback 0 lc"          => "3: a count must be from 1 to 9999, not '0'"
   "side=top"             => "2: side must be front or rear, not 'top'"
   "width=451"            => "2: width must be full, half, third or 1 to 450 mm, not '451'"
   "width=half align=226" => "2: align must be left, center, right or 0 to 225 mm, not '226'"

@@ -1,11 +1,13 @@
 // Puts the items of an inventory in their rack, and explains why if they don't fit.
 import ./geometry { Span, opening_width }
 import ./inventory { Item, Listing, Problem }
+import ./panel { Panels }
 import ./rack { Cabinet, Device, Rack, is_clash }
 import ./wording { units_text }
 
 pub data Refusal { problems: List<Problem> }
 
+// The sockets are left out until the device is known to fit, since many places may be tried.
 fn device_at(item: Item, level: Int, offset: Int) -> Device {
   Device {
     name: item.name,
@@ -60,7 +62,7 @@ fn arrange(listing: Listing) -> Arrangement {
   var devices = List<Device>(), left_over = List<Item>()
   for item in listing.items.sorted_by(item => (item.level is none, has_open_place(item))) {
     if first_fit(listing.cabinet, devices, item) is some(device) {
-      devices.push(device)
+      devices.push(Device { ..device, panels: Panels(item.face, item.back, item.order) })
     } else if item.level is some(level) {
       devices.push(device_at(item, level, item.offset else 0))
     } else {

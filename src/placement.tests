@@ -59,3 +59,10 @@ test "the first fit is what trying every cell would find" (sketches: Sketches, w
 
   expect first_fit(rack.cabinet, rack.devices, item) == fits.first()
 }
+
+test "a placed device has its sockets" {
+  text = "rack A height=3 depth=600\ndevice a height=1 depth=50\nback 1 c14\nface 2 lc"
+  panels = racks_in(text)[0].devices[0].panels
+  expect panels.face.map(socket => socket.number) == [1, 2]
+  expect panels.back.map(socket => socket.number) == [3]
+}

@@ -1,5 +1,6 @@
 // Devices, and the rule for which of them fit in one rack together.
 import ./geometry { Span, Volume, opening_width }
+import ./panel { Panels }
 
 // Any number in an inventory. Four digits are far more than a real rack needs.
 pub type Measure = Int where 1 <= it <= 9999
@@ -15,6 +16,7 @@ pub data Device {
   units: Span,
   across: Span,
   depth: Measure,
+  panels: Panels = Panels.blank(),
   is_place_chosen: Bool = false,  // The inventory left its level or its offset to the program.
 }
 

@@ -1,0 +1,91 @@
+// The sockets of a device. They get their numbers here, once, and no other module can change one.
+
+pub type Outline = jack | slot | round | shell | inlet
+
+// Sizes are in millimetres. They're near the real ones, but leave room for a number inside.
+pub table Kind | label: Str | width: Int | height: Int | outline: Outline | tint: Str {
+  rj45         | "RJ45"     | 15         | 14          | :jack            | "#ffffff"
+  console      | "Console"  | 15         | 14          | :jack            | "#bfe6f7"
+  sfp          | "SFP"      | 15         | 12          | :slot            | "#d3efcf"
+  qsfp         | "QSFP"     | 20         | 12          | :slot            | "#a9ddb9"
+  lc           | "LC"       | 14         | 12          | :slot            | "#fdf0a6"
+  sc           | "SC"       | 13         | 13          | :slot            | "#c5f1ec"
+  usb          | "USB"      | 14         | 12          | :slot            | "#ccd6fb"
+  sas          | "SAS"      | 18         | 12          | :slot            | "#e6d5f5"
+  bnc          | "BNC"      | 15         | 15          | :round           | "#fdf0a6"
+  serial       | "Serial"   | 30         | 13          | :shell           | "#c5f1ec"
+  vga          | "VGA"      | 30         | 13          | :shell           | "#ccd6fb"
+  hdmi         | "HDMI"     | 19         | 12          | :shell           | "#e6d5f5"
+  c13          | "C13"      | 26         | 20          | :inlet           | "#ffdcb8"
+  c14          | "C14"      | 26         | 20          | :inlet           | "#ffc9c4"
+  c19          | "C19"      | 32         | 24          | :slot            | "#ffdcb8"
+  c20          | "C20"      | 32         | 24          | :slot            | "#ffc9c4"
+  mains        | "Mains"    | 36         | 36          | :round           | "#ffdcb8"
+  other        | "Other"    | 15         | 13          | :slot            | "#e4e4e4"
+}
+
+pub data Group { kind: Kind, count: Size }
+
+// From left to right, for someone who is looking at that panel.
+pub data Row { groups: List<Group> }
+
+// Switches usually count down each column, with the odd numbers on top.
+pub type Order = rows | columns
+
+// Where a socket is, in millimetres from the top left of its panel's first row.
+pub data Position { kind: Kind, row: Int, column: Int, left: Int, top: Int }
+
+pub type Socket { pub readonly number: Int, pub readonly position: Position }
+pub Socket is Equal
+
+const socket_gap = 1
+const group_gap = 5
+const row_gap = 2
+
+fn positions(rows: [Row]) -> List<Position> {
+  var found = List<Position>(), top = 0
+  for row_index, row in rows {
+    var left = 0, column = 0, height = 0
+    for group in row.groups {
+      for _ in 0..group.count {
+        found.push(Position { kind: group.kind, row: row_index, column, left, top })
+        left += group.kind.width + socket_gap
+        column += 1
+      }
+
+      left += group_gap
+      height = max(height, group.kind.height)
+    }
+
+    top += height + row_gap
+  }
+
+  found
+}
+
+spec fn counts_up_from(sockets: [Socket], first: Int) -> Bool {
+  every at, socket in sockets { socket.number == first + at }
+}
+
+fn numbered(rows: [Row], order: Order, first: Int) -> List<Socket> {
+  claim counts_up_from(result, first)
+
+  var ordered = positions(rows)
+  if order is :columns { ordered.sort_by(position => (position.column, position.row)) }
+  List.filled_by(ordered.size, at => Socket { number: first + at, position: ordered[at] })
+}
+
+// The face is the end that's screwed to the rails. Numbers run from 1 across it, and carry on
+// across the back, so none is skipped or used twice.
+pub type Panels { pub readonly face: List<Socket>, pub readonly back: List<Socket> }
+  claim counts_up_from(@face, 1) and counts_up_from(@back, @face.size + 1)
+
+pub Panels is Equal
+
+pub fn Panels.new(face_rows: [Row], back_rows: [Row], order: Order) -> Panels {
+  face = numbered(face_rows, order, 1)
+  back = numbered(back_rows, order, face.size + 1)
+  Panels { face, back }
+}
+
+pub fn Panels.blank() -> Panels { Panels { face: [], back: [] } }
