@@ -1,0 +1,18 @@
+import ./drawing { Point }
+
+fn fit(text: Str, room: F64) -> Label {
+  fitted(Label { text, at: Point { x: 0.0, y: 0.0 }, size: 3.0 }, room)
+}
+
+test "a name shrinks before it's cut, and keeps both of its ends" {
+  expect fit("leaf-switch-01", 30.0).size == 3.0
+  expect fit("leaf-switch-01", 15.0).text == "leaf-switch-01"
+  expect fit("leaf-switch-01", 10.0).text == "leaf…h-01"
+  expect fit("leaf-switch-01", 1.0).text == ""
+}
+
+test "a fitted label fits, and can be read" (text: Text, room: u8) {
+  label = fit(text, F64(room) / 4.0)
+  expect width_of(label.text, label.size) <= F64(room) / 4.0 + 0.001
+  expect label.size >= smallest_size
+}
