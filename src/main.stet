@@ -2,33 +2,73 @@
 import cli
 import io
 import system
-import ./placement
+import ./page { Paper }
+import ./placement { Refusal }
+import ./rack { Rack }
 import ./report
+import ./sheets
 
 // Draws front, rear and side views of equipment racks, down to each socket.
 type Command =
-  | check(inventory: cli.File)  // name any clashes, or list the free spaces
+  | check(inventory: cli.File)              // name any clashes, or list the free spaces
+  | draw(inventory: cli.File, DrawOptions)  // save each rack's sheets as SVG files
+
+data DrawOptions {
+  out: cli.File,       // the folder to save them in
+  paper: Paper = :a3,  // the size that they'll be printed at
+}
 
 Command is cli.Cli
+DrawOptions is cli.Cli { out as "-o --out FOLDER", paper as "--paper" }
 
-const refused_code: u8 = 1
-const unreadable_code: u8 = 2
+data Unreadable { cause: io.Error }
 
 fn complain(message: Str) { Log.line("racksheets: {system.unquoted_line(message)}") }
 
+fn read_racks(inventory: Path) -> List<Rack> {
+  text = io.read_text(inventory) catch cause { fail Unreadable { cause } }
+  placement.racks_in(text)
+}
+
+fn save_sheets(racks: [Rack], folder: Path, paper: Paper) {
+  io.make_folders(folder)
+  for rack in racks {
+    for sheet in sheets.draw(rack, paper) {
+      io.save("{folder}/{sheet.file_name}", sheet.drawing.svg())
+      Console.print(sheet.file_name)
+    }
+  }
+}
+
+fn run(command: Command) {
+  match command {
+    :check(inventory) => {
+      reports = read_racks(inventory.path()).map(rack => report.text(rack))
+      Console.print(reports.join("\n").trim_end())
+    }
+    :draw(inventory, options) =>
+      save_sheets(read_racks(inventory.path()), options.out.path(), options.paper)
+  }
+}
+
 fn main() -> u8 {
   command = cli.read<Command>("racksheets") catch e { return cli.report(e) }
-  :check(inventory) = command
-  text = io.read_text(inventory.path()) catch e {
-    complain("{e}")
-    return unreadable_code
+  run(command) catch failure {
+    match failure {
+      Refusal(refusal) => {
+        for problem in refusal.problems { complain("line {problem.line}: {problem.message}") }
+        return 1
+      }
+      Unreadable(unreadable) => {
+        complain("{unreadable.cause}")
+        return 2
+      }
+      io.Error(cause) => {
+        complain("the sheets are incomplete: {cause}")
+        return 3
+      }
+    }
   }
 
-  racks = placement.racks_in(text) catch refusal {
-    for problem in refusal.problems { complain("line {problem.line}: {problem.message}") }
-    return refused_code
-  }
-
-  Console.print(racks.map(rack => report.text(rack)).join("\n").trim_end())
   0
 }

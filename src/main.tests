@@ -1,5 +1,5 @@
 // These tests run the real main on a simulated machine.
-import server/scenarios { CommandResult, run_command }
+import server/scenarios { CommandResult, read_file, run_command, write_file }
 
 fn with_inventory(text: Str, scene: fn()) {
   scenarios.run(main, autostart: false, files: [("in", text)], scene)
@@ -79,5 +79,37 @@ test "an empty inventory, a missing one and a wrong command" with scenarios {
       == CommandResult { exit_code: 2, stderr: "racksheets: \"x\": no such file or folder\n" }
     expect run_command("paint in").exit_code == 2
     expect run_command("--help").stdout.contains("usage")
+  })
+}
+
+test "draw saves each view of each rack" with scenarios {
+  with_inventory("{fitting}\nrack R&D/2 height=1 depth=300", () => {
+    names = "a-front.svg\na-rear.svg\nr-d-2-front.svg\nr-d-2-rear.svg\n"
+    expect run_command("draw in --out new/sheets --paper a4") == CommandResult { stdout: names }
+    svg = read_file("new/sheets/r-d-2-rear.svg") else panic("no sheet")
+    expect svg.contains(`width="210mm"`) and svg.contains(">R&amp;D/2</text>")
+  })
+}
+
+test "draw saves nothing if any rack has a clash" with scenarios {
+  with_inventory("{clashing}\nrack C height=1 depth=300", () => {
+    expect run_command("draw in -o out") == CommandResult { exit_code: 1, stderr: clash_messages }
+    expect read_file("out/c-front.svg") is none
+  })
+}
+
+test "two racks can't have the same file names" with scenarios {
+  with_inventory("rack Row-A height=1 depth=300\nrack row a height=2 depth=300", () => {
+    stderr =
+      "racksheets: line 2: rack 'row a' would have the same file names as the rack on line 1\n"
+    expect run_command("draw in -o out") == CommandResult { exit_code: 1, stderr }
+  })
+}
+
+test "draw says so if it can't save" with scenarios {
+  with_inventory(fitting, () => {
+    write_file("out", "a file, not a folder")
+    ran = run_command("draw in -o out")
+    expect ran.exit_code == 3 and ran.stderr.starts_with("racksheets: the sheets are incomplete: ")
   })
 }

@@ -3,7 +3,7 @@ import ./geometry { Span, opening_width }
 import ./inventory { Item, Listing, Problem }
 import ./panel { Panels }
 import ./rack { Cabinet, Device, Rack, is_clash }
-import ./wording { units_text }
+import ./wording { file_stem, units_text }
 
 pub data Refusal { problems: List<Problem> }
 
@@ -121,6 +121,20 @@ pub fn build(listing: Listing) -> Rack {
   fail Refusal { problems: problems.sorted_by(problem => problem.line) }
 }
 
+// One rack's sheets must never be saved over another's.
+fn naming_problems(listings: [Listing]) -> List<Problem> {
+  var first_lines = Map<Text, Int>(), problems = List<Problem>()
+  for listing in listings {
+    name = listing.cabinet.name
+    first_line = first_lines.get_or_insert(file_stem(name), listing.line)
+    if first_line == listing.line { continue }
+    message = "rack '{name}' would have the same file names as the rack on line {first_line}"
+    problems.push(Problem { line: listing.line, message })
+  }
+
+  problems
+}
+
 // Reads an inventory. Fails with its first mistake of form, or else with all that doesn't fit.
 pub fn racks_in(text: Str) -> List<Rack> {
   listings = inventory.parse(text) catch problem { fail Refusal { problems: [problem] } }
@@ -128,7 +142,7 @@ pub fn racks_in(text: Str) -> List<Rack> {
     fail Refusal { problems: [Problem { line: 1, message: "the inventory has no rack" }] }
   }
 
-  var racks = List<Rack>(), problems = List<Problem>()
+  var racks = List<Rack>(), problems = naming_problems(listings)
   for listing in listings {
     racks.push(build(listing)) catch refusal { problems.extend(refusal.problems) }
   }

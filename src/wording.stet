@@ -1,4 +1,5 @@
-// How places in a rack are put into words, for messages and sheets alike.
+// How racks and places in them are put into words, for messages and sheets alike.
+import unicode
 import ./geometry { Span, opening_width }
 
 pub fn units_text(units: Span) -> Text {
@@ -24,6 +25,16 @@ pub fn across_text(across: Span) -> Text {
   "{across.start}-{across.end} mm from left"
 }
 
+// How the names of a rack's files start. It's in lower case, since many disks ignore case.
+pub fn file_stem(rack_name: Str) -> Text {
+  lower = unicode.lower(unicode.nfc(rack_name))
+  words = unicode.split_where(lower, c => not unicode.is_letter(c) and not unicode.is_digit(c))
+  stem = words.filter(word => not word.is_empty()).join("-")
+  if stem.is_empty() { "rack" } else { stem }
+}
+
+expect file_stem("../Büro 2 (Row B)") == "büro-2-row-b"
+expect file_stem("..") == "rack"
 expect units_text(Span { start: 3, end: 4 }) == "U3"
 expect units_text(Span { start: 3, end: 6 }) == "U3-5"
 expect across_text(Span { start: 225, end: 450 }) == "right half"

@@ -1,0 +1,105 @@
+// The paper, and the title and the key that every sheet has.
+import ./drawing { Drawing, Label, Mark, Point, Rect, Style, faint_ink, ink, rule_color }
+import ./elevation { device_style }
+import ./lettering { fitted, width_of }
+import ./rack { Cabinet, Rack }
+import ./report
+import ./view { Viewpoint }
+
+pub table Paper | width: F64 | height: F64 {
+  a3            | 297.0      | 420.0
+  a4            | 210.0      | 297.0
+  letter        | 215.9      | 279.4
+  tabloid       | 279.4      | 431.8
+}
+
+const margin = 10.0
+const header_height = 19.0
+const footer_height = 14.0
+
+// The part of a sheet between its title and its key. It runs past the end of the paper for a rack
+// that's too tall to be read otherwise.
+pub fn body(paper: Paper, cabinet: Cabinet) -> Rect {
+  usual = paper.height - 2.0 * margin - header_height - footer_height
+  least = F64(cabinet.height) * elevation.smallest_unit_height + 2.0 * elevation.cap_height
+  Rect {
+    x: margin,
+    y: margin + header_height,
+    width: paper.width - 2.0 * margin,
+    height: max(usual, least),
+  }
+}
+
+table explanation(from: Viewpoint) -> Str {
+  :front => "As seen from the front"
+  :rear  => "As seen from behind, so left and right are mirrored"
+  :side  => "As seen from the right-hand side"
+}
+
+fn header(rack: Rack, from: Viewpoint, area: Rect, counter: Str) -> List<Mark> {
+  left = Point { x: area.x, y: margin + 4.0 }
+  right = Point { ..left, x: area.right() }
+  name = Label { text: rack.cabinet.name, at: left, size: 9.0, is_bold: true }
+  summary = "{rack.cabinet.depth} mm deep  ·  {report.tally_text(rack)}"
+  small = Label {
+    text: summary,
+    at: Point { ..left, y: left.y + 8.0 },
+    size: 3.0,
+    color: faint_ink,
+  }
+
+  note = Label {
+    ..small,
+    text: "{explanation(from)}  ·  {counter}",
+    at: Point { ..small.at, x: right.x },
+    anchor: :end,
+  }
+
+  rule_y = area.y - 3.5
+  [
+    :label(fitted(name, area.width - 50.0)),
+    :label(Label { ..name, text: from.name.upper_ascii(), at: right, anchor: :end }),
+    :label(fitted(small, area.width * 0.45)),
+    :label(fitted(note, area.width * 0.53)),
+    :line([Point { ..left, y: rule_y }, Point { ..right, y: rule_y }], Style {
+      stroke: ink,
+      line_width: 0.6,
+    }),
+  ]
+}
+
+fn key(area: Rect) -> List<Mark> {
+  rule_y = area.bottom() + 2.5
+  rule = [Point { x: area.x, y: rule_y }, Point { x: area.right(), y: rule_y }]
+  var marks: List<Mark> = [:line(rule, Style { stroke: rule_color })]
+  entries = [
+    ("Front-mounted", device_style(:front, false)),
+    ("Rear-mounted", device_style(:rear, false)),
+    ("Further in, seen through a gap", Style { ..device_style(:front, true), fill: "#f7f7f7" }),
+    ("Free unit", Style { fill: elevation.free_fill, stroke: rule_color }),
+  ]
+  var at = Point { x: area.x, y: rule_y + 3.0 }
+  for (text, style) in entries {
+    marks.push(:box(Rect { x: at.x, y: at.y - 1.4, width: 5.0, height: 2.8 }, style))
+    marks.push(:label(Label { text, at: Point { ..at, x: at.x + 6.0 }, size: 2.3 }))
+    at.x += 10.0 + width_of(text, 2.3)
+  }
+
+  marks.push(:label(Label { text: "* Place chosen by the program", at, size: 2.3 }))
+  marks
+}
+
+// What's between the title and the key of one sheet.
+pub data Content { from: Viewpoint, marks: List<Mark> }
+
+pub fn finish(paper: Paper, rack: Rack, content: Content, number: Int, count: Int) -> Drawing {
+  area = body(paper, rack.cabinet)
+  Drawing {
+    title: "{rack.cabinet.name}, {content.from.name} view",
+    width: paper.width,
+    height: area.bottom() + footer_height + margin,
+    marks: header(rack, content.from, area, "Sheet {number} of {count}")
+      + content.marks
+      + key(area),
+  }
+}

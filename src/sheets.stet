@@ -1,0 +1,44 @@
+// Puts together the sheets of one rack.
+import ./drawing { Drawing, Rect }
+import ./elevation { Frame }
+import ./faces
+import ./page { Content, Paper }
+import ./rack { Rack, Side }
+import ./view { Viewpoint }
+import ./wording { file_stem }
+
+pub data Sheet { file_name: Text, from: Viewpoint, drawing: Drawing }
+
+// The rack takes at most this much of a sheet's width.
+const rack_share = 0.42
+
+fn end_contents(rack: Rack, end: Side, body: Rect) -> List<Content> {
+  from: Viewpoint = if end is :front { :front } else { :rear }
+  frame = Frame(rack.cabinet, from, Rect { ..body, width: body.width * rack_share })
+  marks = frame.marks(rack, from) + view.look(rack, from).flat_map(seen => faces.draw(frame, seen))
+  [Content { from, marks }]
+}
+
+// The sheets of one view are numbered from the second on, as in a1-front.svg and a1-front-2.svg.
+fn file_name(rack: Rack, from: Viewpoint, number: Int) -> Text {
+  suffix = if number == 1 { "" } else { "-{number}" }
+  "{file_stem(rack.cabinet.name)}-{from.name}{suffix}.svg"
+}
+
+pub fn draw(rack: Rack, paper: Paper) -> List<Sheet> {
+  body = page.body(paper, rack.cabinet)
+  views = [end_contents(rack, :front, body), end_contents(rack, :rear, body)]
+  count = views.sum(contents => contents.size)
+  var sheets = List<Sheet>()
+  for contents in views {
+    for index, content in contents {
+      sheets.push(Sheet {
+        file_name: file_name(rack, content.from, index + 1),
+        from: content.from,
+        drawing: page.finish(paper, rack, content, sheets.size + 1, count),
+      })
+    }
+  }
+
+  sheets
+}
