@@ -27,6 +27,13 @@ pub fn Rect.overlaps(self, other: Rect) -> Bool {
   @x < other.right() and other.x < @right() and @y < other.bottom() and other.y < @bottom()
 }
 
+// The smallest rectangle that holds both.
+pub fn Rect.joined_with(self, other: Rect) -> Rect {
+  x = min(@x, other.x)
+  y = min(@y, other.y)
+  Rect { x, y, width: max(@right(), other.right()) - x, height: max(@bottom(), other.bottom()) - y }
+}
+
 pub const ink = "#1c2430"
 pub const faint_ink = "#5b6573"
 pub const rule_color = "#c9ced6"

@@ -1,15 +1,95 @@
 // The devices in a front or a rear view.
-import ./drawing { Mark }
+import ./drawing { Label, Mark, Rect, Style }
 import ./elevation { Frame, device_style, name_label, widest_visible }
-import ./lettering { fitted }
+import ./lettering { fitted, width_of }
+import ./panel { Socket }
+import ./plate
 import ./view { Sighting }
 
+// Why some of a panel's numbers are missing from the elevation, or hard to read there.
+pub table Obstacle | text: Str {
+  crowded          | "enlarged"
+  partly_hidden    | "partly hidden"
+  hidden           | "hidden behind other equipment"
+}
+
+pub data Face { marks: List<Mark>, obstacle: Obstacle? = none }
+
+// Sockets are drawn larger than life, if there's room, until their numbers are this big. A face
+// that has no room for that is crowded.
+const comfortable_number = 2.5
+
+const padding = 0.55
+
+// How a face is shared between its name and its sockets.
+data Rooms { name: Rect, sockets: Rect }
+
+fn name_above(face: Rect, name_size: F64) -> Rooms {
+  height = name_size * 1.05
+  Rooms {
+    name: Rect { ..face, height },
+    sockets: Rect { ..face, y: face.y + height, height: face.height - height },
+  }
+}
+
+fn name_beside(face: Rect, name: Label) -> Rooms? {
+  width = width_of(name.text, name.size) + 2.0
+  if width > face.width * 0.7 { return none }
+  Rooms {
+    name: Rect { ..face, width },
+    sockets: Rect { ..face, x: face.x + width, width: face.width - width },
+  }
+}
+
+fn comfortable_scale(sockets: [Socket]) -> F64 { comfortable_number / plate.number_size(sockets) }
+
+fn scale_in(frame: Frame, sockets: [Socket], room: Rect) -> F64 {
+  wanted = max(frame.scale_across, comfortable_scale(sockets))
+  min(wanted, plate.scale_to_fit(sockets, room))
+}
+
+// Picks whichever arrangement draws the sockets larger. The name of a device that's partly hidden
+// goes in the part that shows, even if that puts it over some sockets.
+fn share_face(frame: Frame, seen: Sighting, sockets: [Socket], showing: Rect) -> Rooms {
+  face = frame.rect(seen.outline).inset(padding)
+  name = name_label(seen, face, frame.name_size())
+  above = name_above(face, name.size)
+  if not seen.covers.is_empty() {
+    return Rooms { ..above, name: name_above(showing, name.size).name }
+  }
+
+  beside = name_beside(face, name) else return above
+  is_larger = scale_in(frame, sockets, beside.sockets) >= scale_in(frame, sockets, above.sockets)
+  if is_larger { beside } else { above }
+}
+
 // Nearer devices have to be painted after this, since it draws the covered parts too.
-pub fn draw(frame: Frame, seen: Sighting) -> List<Mark> {
-  part = widest_visible(seen) else return []
-  room = frame.rect(part).inset(0.8)
-  [
-    :box(frame.rect(seen.outline).inset(0.15), device_style(seen.device.side, seen.is_ghost)),
-    :label(fitted(name_label(seen, room, frame.name_size() * 1.15), room.width)),
-  ]
+pub fn draw(frame: Frame, seen: Sighting, sockets: [Socket]) -> Face {
+  part = widest_visible(seen)
+    else return Face { marks: [], obstacle: if sockets.is_empty() { none } else { :hidden } }
+
+  showing = frame.rect(part).inset(padding)
+  style = device_style(seen.device.side, seen.is_ghost)
+  var marks: List<Mark> = [:box(frame.rect(seen.outline).inset(0.15), style)]
+  if sockets.is_empty() {
+    marks.push(:label(fitted(name_label(seen, showing, frame.name_size() * 1.15), showing.width)))
+    return Face { marks }
+  }
+
+  rooms = share_face(frame, seen, sockets, showing)
+  centered_name = name_label(seen, rooms.name, frame.name_size())
+  left_name = Label { ..centered_name, at: rooms.name.inset(0.4).at(0.0, 0.5), anchor: :start }
+  name = fitted(left_name, rooms.name.inset(0.4).width)
+  name_rect = Rect { ..rooms.name, width: width_of(name.text, name.size) + 0.4 }.inset(0.05)
+
+  layout = plate.centered(sockets, scale_in(frame, sockets, rooms.sockets), rooms.sockets.center())
+  covers = seen.covers.map(cover => frame.rect(cover)) + [name_rect]
+  drawn = plate.draw(seen.device.name, sockets, layout, seen.is_ghost, covers)
+  marks.extend(drawn.marks)
+  if drawn.is_covered { marks.push(:box(name_rect, Style { fill: style.fill })) }
+  marks.push(:label(name))
+
+  if drawn.is_covered { return Face { marks, obstacle: :partly_hidden } }
+  is_crowded = layout.scale < comfortable_scale(sockets)
+  Face { marks, obstacle: if is_crowded { :crowded } else { none } }
 }

@@ -2,6 +2,8 @@
 import ./drawing { Drawing, Label, Mark, Point, Rect, Style, faint_ink, ink, rule_color }
 import ./elevation { device_style }
 import ./lettering { fitted, width_of }
+import ./panel { Kind }
+import ./plate
 import ./rack { Cabinet, Rack }
 import ./report
 import ./view { Viewpoint }
@@ -15,7 +17,7 @@ pub table Paper | width: F64 | height: F64 {
 
 const margin = 10.0
 const header_height = 19.0
-const footer_height = 14.0
+const footer_height = 15.0
 
 // The part of a sheet between its title and its key. It runs past the end of the paper for a rack
 // that's too tall to be read otherwise.
@@ -89,6 +91,31 @@ fn key(area: Rect) -> List<Mark> {
   marks
 }
 
+// The kinds of socket that the rack has, on up to two lines below the key.
+fn socket_key(rack: Rack, area: Rect) -> List<Mark> {
+  var used = Set<Kind>()
+  for device in rack.devices {
+    for socket in device.panels.face + device.panels.back { _ = used.add(socket.position.kind) }
+  }
+
+  var marks = List<Mark>(), at = Point { x: area.x, y: area.bottom() + 9.7 }
+  for kind in Kind.all.filter(kind => used.has(kind)) {
+    width = 2.8 * F64(kind.width) / F64(kind.height)
+    text_width = width_of(kind.label, 2.3)
+    if at.x + width + 1.0 + text_width > area.right() { at = Point { x: area.x, y: at.y + 4.0 } }
+    marks.push(plate.symbol(kind, Rect { x: at.x, y: at.y - 1.4, width, height: 2.8 }, false))
+    marks.push(:label(Label {
+      text: kind.label,
+      at: Point { ..at, x: at.x + width + 1.0 },
+      size: 2.3,
+    }))
+
+    at.x += width + text_width + 4.0
+  }
+
+  marks
+}
+
 // What's between the title and the key of one sheet.
 pub data Content { from: Viewpoint, marks: List<Mark> }
 
@@ -100,6 +127,7 @@ pub fn finish(paper: Paper, rack: Rack, content: Content, number: Int, count: In
     height: area.bottom() + footer_height + margin,
     marks: header(rack, content.from, area, "Sheet {number} of {count}")
       + content.marks
-      + key(area),
+      + key(area)
+      + socket_key(rack, area),
   }
 }

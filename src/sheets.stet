@@ -15,7 +15,11 @@ const rack_share = 0.42
 fn end_contents(rack: Rack, end: Side, body: Rect) -> List<Content> {
   from: Viewpoint = if end is :front { :front } else { :rear }
   frame = Frame(rack.cabinet, from, Rect { ..body, width: body.width * rack_share })
-  marks = frame.marks(rack, from) + view.look(rack, from).flat_map(seen => faces.draw(frame, seen))
+  var marks = frame.marks(rack, from)
+  for seen in view.look(rack, from) {
+    marks.extend(faces.draw(frame, seen, view.sockets_toward(seen.device, end)).marks)
+  }
+
   [Content { from, marks }]
 }
 

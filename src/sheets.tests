@@ -42,3 +42,31 @@ test "a sheet is as long as its paper, unless the rack is too tall to read there
   expect sheets_of("rack A height=52 depth=600", :a4)[0].drawing.height == 297.0
   expect sheets_of("rack A height=100 depth=600", :a4)[0].drawing.height > 440.0
 }
+
+// The numbers that are printed in a device's sockets.
+fn socket_labels(sheet: Sheet, device: Str) -> List<Label> {
+  labels(sheet)
+    .filter(label => label.tooltip is some(tooltip) and tooltip.starts_with("{device}: "))
+}
+
+fn numbers_from_left(sheet: Sheet, device: Str) -> Text {
+  socket_labels(sheet, device).sorted_by(label => label.at.x).map(label => label.text).join(" ")
+}
+
+test "each panel's numbers read from the left, on the sheet for the end that it points to" {
+  inventory = """
+    rack A height=2 depth=600
+    device switch at=1 height=1 depth=200
+      face 3 rj45, 1 sfp
+      back 2 c14
+    device power at=2 height=1 depth=100 side=rear
+      face 3 c13
+      back 1 c20
+    """
+  sheets = sheets_of(inventory, each(Paper.all))
+  expect numbers_from_left(sheets[0], "switch") == "1 2 3 4"
+  expect numbers_from_left(sheets[1], "switch") == "5 6"
+  expect numbers_from_left(sheets[1], "power") == "1 2 3"
+  expect numbers_from_left(sheets[0], "power") == "4"
+  expect label_of(sheets[0], "C20") is not none and label_of(sheets[0], "USB") is none
+}

@@ -1,0 +1,39 @@
+import ./placement
+
+// The face of the first of these devices, in the front view of a 42U rack on A3.
+fn front_face(devices: Str) -> Face {
+  racks = placement.racks_in("rack A height=42 depth=600\n{devices}")
+  frame = Frame(racks[0].cabinet, :front, Rect { x: 0.0, y: 0.0, width: 116.0, height: 366.0 })
+  sightings = view.look(racks[0], :front)
+  seen = sightings.first_where(seen => seen.device.line == 2) else panic("no device")
+  draw(frame, seen, view.sockets_toward(seen.device, :front))
+}
+
+fn Face.numbers(self) -> List<Text> {
+  @marks.filter_map(mark => if mark is :label(label) and label.tooltip is not none {
+    label.text
+  } else {
+    none
+  })
+}
+
+test "a crowded face has all of its sockets, and their numbers as long as those can be read" {
+  roomy = front_face("device patch-1 height=1 depth=90\nface 16 rj45")
+  expect roomy.obstacle is none and roomy.numbers().size == 16
+
+  tight = front_face("device patch-1 height=1 depth=90\nface 24 rj45")
+  expect tight.obstacle == :crowded and tight.numbers().size == 24
+
+  switch = front_face("device core-switch-1 height=1 depth=90\nface 24 rj45\nface 24 rj45")
+  expect switch.obstacle == :crowded and switch.numbers().is_empty()
+  expect switch.marks.count(mark => mark is :polygon(_, _)) == 48
+}
+
+test "only the sockets that show through a gap are numbered" {
+  far = "device far at=1 height=1 depth=90 side=rear\nback 8 c13"
+  partly = front_face("{far}\ndevice near at=1 height=1 depth=90 width=half align=left")
+  expect partly.obstacle == :partly_hidden and partly.numbers() == ["5", "6", "7", "8"]
+
+  wholly = front_face("{far}\ndevice near at=1 height=1 depth=90")
+  expect wholly.obstacle == :hidden and wholly.marks.is_empty()
+}
