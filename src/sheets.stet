@@ -1,5 +1,6 @@
 // Puts together the sheets of one rack.
-import ./drawing { Drawing, Rect }
+import ./details { Subject }
+import ./drawing { Drawing, Point, Rect }
 import ./elevation { Frame }
 import ./faces
 import ./page { Content, Paper }
@@ -12,15 +13,30 @@ pub data Sheet { file_name: Text, from: Viewpoint, drawing: Drawing }
 // The rack takes at most this much of a sheet's width.
 const rack_share = 0.42
 
+const gutter = 11.0
+
+fn column_beside(frame: Frame, body: Rect) -> Rect {
+  x = frame.outside().right() + gutter
+  Rect { ..body, x, width: body.right() - x }
+}
+
 fn end_contents(rack: Rack, end: Side, body: Rect) -> List<Content> {
   from: Viewpoint = if end is :front { :front } else { :rear }
   frame = Frame(rack.cabinet, from, Rect { ..body, width: body.width * rack_share })
-  var marks = frame.marks(rack, from)
+  var marks = frame.marks(rack, from), subjects = List<Subject>()
   for seen in view.look(rack, from) {
-    marks.extend(faces.draw(frame, seen, view.sockets_toward(seen.device, end)).marks)
+    sockets = view.sockets_toward(seen.device, end)
+    face = faces.draw(frame, seen, sockets)
+    marks.extend(face.marks)
+    if face.obstacle is some(obstacle) {
+      pointer = Point { x: frame.outside().right(), y: frame.rect(seen.outline).center().y }
+      subjects.push(Subject { device: seen.device, sockets, obstacle, pointer })
+    }
   }
 
-  [Content { from, marks }]
+  // Each sheet repeats the elevation, so that it can be used without the others.
+  details.pages(subjects, column_beside(frame, body))
+    .map(boxes => Content { from, marks: marks + boxes })
 }
 
 // The sheets of one view are numbered from the second on, as in a1-front.svg and a1-front-2.svg.

@@ -1,5 +1,9 @@
 import ./drawing { Label, Mark }
+import ./lettering
+import ./panel { Group, Kind, Order, Panels, Row }
 import ./placement
+import ./rack { Device }
+import ./samples { Sketch }
 
 fn sheets_of(inventory: Str, paper: Paper) -> List<Sheet> {
   draw(placement.racks_in(inventory)[0], paper)
@@ -69,4 +73,111 @@ test "each panel's numbers read from the left, on the sheet for the end that it 
   expect numbers_from_left(sheets[1], "power") == "1 2 3"
   expect numbers_from_left(sheets[0], "power") == "4"
   expect label_of(sheets[0], "C20") is not none and label_of(sheets[0], "USB") is none
+}
+
+// The paper that a label's capitals and digits cover.
+fn inked(label: Label) -> Rect {
+  width = lettering.width_of(label.text, label.size)
+  before = match label.anchor {
+    :start => 0.0
+    :middle => width / 2.0
+    :end => width
+  }
+
+  Rect {
+    x: label.at.x - before,
+    y: label.at.y - 0.36 * label.size,
+    width,
+    height: 0.72 * label.size,
+  }
+}
+
+// The labels that no later box is painted over.
+fn showing_labels(sheet: Sheet) -> List<Label> {
+  var showing = List<Label>(), painted = List<Rect>()
+  for mark in sheet.drawing.marks.reversed() {
+    if mark is :box(rect, style) and style.fill != "none" { painted.push(rect) }
+    if mark is :label(label) and not painted.any(rect => rect.overlaps(inked(label))) {
+      showing.push(label)
+    }
+  }
+
+  showing
+}
+
+// Checks that the sheets show just the rack's sockets, each one legibly and at its own end.
+fn expect_every_socket_numbered(rack: Rack, paper: Paper) {
+  var expected = Set<(Viewpoint, Text, Text)>()
+  for device in rack.devices {
+    (near, far): (Viewpoint, Viewpoint) = if device.side is :front {
+      (:front, :rear)
+    } else {
+      (:rear, :front)
+    }
+
+    for (from, sockets) in [(near, device.panels.face), (far, device.panels.back)] {
+      for socket in sockets {
+        _ = expected.add(
+          (from, "{device.name}: {socket.position.kind.label} {socket.number}", "{socket.number}")
+        )
+      }
+    }
+  }
+
+  var printed = Set<(Viewpoint, Text, Text)>()
+  for sheet in draw(rack, paper) {
+    showing = showing_labels(sheet)
+    for at, label in showing {
+      ink = inked(label)
+      expect label.size >= 2.0
+      expect ink.x >= 9.9 and ink.right() <= sheet.drawing.width - 9.9
+      expect ink.y >= 9.9 and ink.bottom() <= sheet.drawing.height - 9.9
+      tooltip = label.tooltip else continue
+      expect showing.count(other => inked(other).overlaps(ink)) == 1
+      _ = printed.add((sheet.from, tooltip, showing[at].text))
+    }
+  }
+
+  expect printed == expected
+}
+
+type Count = Int where 1 <= it <= 30
+type Rows = List<(Kind, Count)> where it.size <= 3
+data Fitted { sketch: Sketch, face: Rows, back: Rows, order: Order }
+type Fittings = List<Fitted> where it.size <= 5
+
+fn rows_of(rows: Rows) -> List<Row> {
+  rows.map(((kind, count)) => Row { groups: [Group { kind, count }] })
+}
+
+test "every socket is numbered where it can be read" (fittings: Fittings, paper: Paper) {
+  set_time_limit(120s)
+  var devices = samples.rack_of(fittings.map(fitted => fitted.sketch)).devices
+  for at in 0..devices.size {
+    fitted = fittings[at]
+    panels = Panels(rows_of(fitted.face), rows_of(fitted.back), fitted.order)
+    devices[at] = Device { ..devices[at], name: "device {at}", panels }
+  }
+
+  expect_every_socket_numbered(Rack(samples.cabinet(), devices), paper)
+}
+
+test "a panel that's too wide or too tall for one box is cut into parts" {
+  rows = each("face 150 lc\n", "face 2 mains\n".repeat(80))
+  racks = placement.racks_in("rack A height=42 depth=600\ndevice a height=1 depth=90\n{rows}")
+  expect_every_socket_numbered(racks[0], each(Paper.all))
+  expect labels(draw(racks[0], :a4)[0]).any(label => label.text.starts_with("A 1/"))
+}
+
+test "boxes that don't fit go on further sheets" {
+  var inventory = "rack A height=42 depth=600\n"
+  for number in 0..14 {
+    inventory.add("device p{number} height=1 depth=90\nface 24 rj45\n")
+  }
+
+  racks = placement.racks_in(inventory)
+  expect_every_socket_numbered(racks[0], :a4)
+  sheets = draw(racks[0], :a4)
+  expect sheets[1].file_name == "a-front-2.svg"
+  expect labels(sheets[1]).any(label => label.text.ends_with("Sheet 2 of {sheets.size}"))
 }

@@ -25,6 +25,11 @@ pub fn across_text(across: Span) -> Text {
   "{across.start}-{across.end} mm from left"
 }
 
+pub fn place_text(units: Span, across: Span) -> Text {
+  if across.length() == opening_width { return units_text(units) }
+  "{units_text(units)}, {across_text(across)}"
+}
+
 // How the names of a rack's files start. It's in lower case, since many disks ignore case.
 pub fn file_stem(rack_name: Str) -> Text {
   lower = unicode.lower(unicode.nfc(rack_name))
