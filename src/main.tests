@@ -84,7 +84,7 @@ test "an empty inventory, a missing one and a wrong command" with scenarios {
 
 test "draw saves each view of each rack" with scenarios {
   with_inventory("{fitting}\nrack R&D/2 height=1 depth=300", () => {
-    names = "a-front.svg\na-rear.svg\nr-d-2-front.svg\nr-d-2-rear.svg\n"
+    names = "a-front.svg\na-rear.svg\na-side.svg\nr-d-2-front.svg\nr-d-2-rear.svg\nr-d-2-side.svg\n"
     expect run_command("draw in --out new/sheets --paper a4") == CommandResult { stdout: names }
     svg = read_file("new/sheets/r-d-2-rear.svg") else panic("no sheet")
     expect svg.contains(`width="210mm"`) and svg.contains(">R&amp;D/2</text>")

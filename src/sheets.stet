@@ -4,6 +4,7 @@ import ./drawing { Drawing, Point, Rect }
 import ./elevation { Frame }
 import ./faces
 import ./page { Content, Paper }
+import ./profile
 import ./rack { Rack, Side }
 import ./view { Viewpoint }
 import ./wording { file_stem }
@@ -39,6 +40,12 @@ fn end_contents(rack: Rack, end: Side, body: Rect) -> List<Content> {
     .map(boxes => Content { from, marks: marks + boxes })
 }
 
+fn side_contents(rack: Rack, body: Rect) -> List<Content> {
+  frame = Frame(rack.cabinet, :side, Rect { ..body, width: body.width * rack_share })
+  marks = frame.marks(rack, :side) + profile.draw(frame, rack.cabinet, view.look(rack, :side))
+  [Content { from: :side, marks }]
+}
+
 // The sheets of one view are numbered from the second on, as in a1-front.svg and a1-front-2.svg.
 fn file_name(rack: Rack, from: Viewpoint, number: Int) -> Text {
   suffix = if number == 1 { "" } else { "-{number}" }
@@ -47,7 +54,11 @@ fn file_name(rack: Rack, from: Viewpoint, number: Int) -> Text {
 
 pub fn draw(rack: Rack, paper: Paper) -> List<Sheet> {
   body = page.body(paper, rack.cabinet)
-  views = [end_contents(rack, :front, body), end_contents(rack, :rear, body)]
+  views = [
+    end_contents(rack, :front, body),
+    end_contents(rack, :rear, body),
+    side_contents(rack, body),
+  ]
   count = views.sum(contents => contents.size)
   var sheets = List<Sheet>()
   for contents in views {

@@ -181,3 +181,20 @@ test "boxes that don't fit go on further sheets" {
   expect sheets[1].file_name == "a-front-2.svg"
   expect labels(sheets[1]).any(label => label.text.ends_with("Sheet 2 of {sheets.size}"))
 }
+
+fn side_sheet(inventory: Str) -> Sheet {
+  sheets_of(inventory, :a3).first_where(sheet => sheet.from is :side) else panic("no side view")
+}
+
+test "the side view has the front on the left, and says what a device hides" {
+  sheet = side_sheet(shared_levels)
+  expect found(sheet, "server").at.x < found(sheet, "power").at.x
+  expect label_of(sheet, "east (hides west)") is not none
+}
+
+test "the side view has the numbers of the sockets at each end" {
+  sheet = side_sheet(
+    "rack A height=1 depth=600\ndevice a at=1 height=1 depth=500 side=rear\nface 8 c13\nback 2 c20"
+  )
+  expect found(sheet, "9-10").at.x < found(sheet, "a").at.x < found(sheet, "1-8").at.x
+}

@@ -1,6 +1,7 @@
 // How racks and places in them are put into words, for messages and sheets alike.
 import unicode
 import ./geometry { Span, opening_width }
+import ./panel { Socket }
 
 pub fn units_text(units: Span) -> Text {
   if units.length() == 1 { "U{units.start}" } else { "U{units.start}-{units.end - 1}" }
@@ -28,6 +29,15 @@ pub fn across_text(across: Span) -> Text {
 pub fn place_text(units: Span, across: Span) -> Text {
   if across.length() == opening_width { return units_text(units) }
   "{units_text(units)}, {across_text(across)}"
+}
+
+// A panel's sockets are in the order of their numbers, with none skipped.
+pub fn numbers_text(sockets: [Socket]) -> Text {
+  match sockets {
+    [] => ""
+    [only] => "{only.number}"
+    else => "{sockets[0].number}-{sockets[sockets.size - 1].number}"
+  }
 }
 
 // How the names of a rack's files start. It's in lower case, since many disks ignore case.
