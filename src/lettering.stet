@@ -56,3 +56,18 @@ pub fn fitted(label: Label, room: F64) -> Label {
   if ems * smallest_size <= room { return Label { ..label, size: room / ems } }
   Label { ..label, size: smallest_size, text: shortened(label.text, smallest_size, room) }
 }
+
+// Breaks text into lines that fit, after a space where there is one. Nothing is left out.
+pub fn wrapped(text: Str, size: F64, room: F64) -> List<Text> {
+  pieces = unicode.graphemes(text).list()
+  var lines = List<Text>(), start = 0
+  while start < pieces.size {
+    rest = pieces[start..]
+    var count = max(count_fitting(rest, size, room + 0.001), 1)
+    if count < rest.size and rest[..count].find_last(" ") is some(space) { count = space + 1 }
+    lines.push(rest[..count].join(""))
+    start += count
+  }
+
+  lines
+}

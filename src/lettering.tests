@@ -16,3 +16,9 @@ test "a fitted label fits, and can be read" (text: Text, room: u8) {
   expect width_of(label.text, label.size) <= F64(room) / 4.0 + 0.001
   expect label.size >= smallest_size
 }
+
+expect wrapped("core switch one", 2.0, 12.0) == ["core switch ", "one"]
+
+test "wrapping loses nothing" (text: Text, room: u8) {
+  expect wrapped(text, 2.0, F64(room) / 4.0).join("") == text
+}

@@ -1,8 +1,9 @@
-// What the check command prints about a rack.
+// The lists about a rack, which go on its side sheet, and what the check command prints.
 import unicode
 import ./rack { Rack }
 import ./space
-import ./wording { across_text, units_text }
+import ./view
+import ./wording { across_text, numbers_text, units_text }
 
 pub fn tally_text(rack: Rack) -> Text {
   counts = space.tally(rack)
@@ -19,6 +20,25 @@ pub fn space_rows(rack: Rack) -> List<List<Text>> {
     "{free.units.length()}U",
     across_text(free.across),
     "{space.access(rack.cabinet, free).text}",
+  ])
+}
+
+pub const device_headings: List<Text> = [
+  "Units", "Device", "Width", "Depth", "Mounted", "Front", "Rear",
+]
+
+// The devices from the top down, with the numbers of the sockets at each end of the rack.
+pub fn device_rows(rack: Rack) -> List<List<Text>> {
+  ordered =
+    rack.devices.sorted_by(device => (-device.units.end, Int(device.side), device.across.start))
+  ordered.map(device => [
+    units_text(device.units),
+    if device.is_place_chosen { "{device.name} *" } else { device.name },
+    across_text(device.across),
+    "{device.depth} mm",
+    "{device.side.name}",
+    numbers_text(view.sockets_toward(device, :front)),
+    numbers_text(view.sockets_toward(device, :rear)),
   ])
 }
 

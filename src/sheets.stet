@@ -6,6 +6,8 @@ import ./faces
 import ./page { Content, Paper }
 import ./profile
 import ./rack { Rack, Side }
+import ./report
+import ./tables { Table }
 import ./view { Viewpoint }
 import ./wording { file_stem }
 
@@ -43,7 +45,21 @@ fn end_contents(rack: Rack, end: Side, body: Rect) -> List<Content> {
 fn side_contents(rack: Rack, body: Rect) -> List<Content> {
   frame = Frame(rack.cabinet, :side, Rect { ..body, width: body.width * rack_share })
   marks = frame.marks(rack, :side) + profile.draw(frame, rack.cabinet, view.look(rack, :side))
-  [Content { from: :side, marks }]
+  spaces = report.space_rows(rack)
+  lists = [
+    Table {
+      title: if spaces.is_empty() { "No free space" } else { "Free spaces, by usable depth" },
+      headings: report.space_headings,
+      rows: spaces,
+    },
+    Table {
+      title: "Devices and their socket numbers",
+      headings: report.device_headings,
+      rows: report.device_rows(rack),
+    },
+  ]
+  tables.pages(lists, column_beside(frame, body))
+    .map(listed => Content { from: :side, marks: marks + listed })
 }
 
 // The sheets of one view are numbered from the second on, as in a1-front.svg and a1-front-2.svg.

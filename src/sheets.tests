@@ -198,3 +198,47 @@ test "the side view has the numbers of the sockets at each end" {
   )
   expect found(sheet, "9-10").at.x < found(sheet, "a").at.x < found(sheet, "1-8").at.x
 }
+
+// The lines of the tables on the side sheets. Nothing else there is set in their size of type.
+fn table_lines(sheets: [Sheet]) -> List<Text> {
+  sheets.filter(sheet => sheet.from is :side).flat_map(sheet => {
+    cells = labels(sheet).filter(label => label.size == 2.5)
+    cells.chunks_by(label => label.at.y).map(line => line.map(label => label.text).join(" | "))
+  })
+}
+
+test "the side sheet lists the free spaces, deepest first, and then the devices" {
+  inventory = """
+    rack A height=3 depth=600
+    device switch at=1 height=1 depth=200
+      face 8 rj45
+      back 1 c14
+    device power at=2 height=1 depth=100 side=rear width=half align=right
+      face 4 c13
+    """
+  expect table_lines(sheets_of(inventory, each(Paper.all))) == [
+    "Usable depth | Units | Height | Width | Mount from",
+    "600 mm | U3 | 1U | full width | either side",
+    "600 mm | U2 | 1U | left half | either side",
+    "500 mm | U2 | 1U | right half | front",
+    "400 mm | U1 | 1U | full width | rear",
+    "Units | Device | Width | Depth | Mounted | Front | Rear",
+    "U2 | power | right half | 100 mm | rear | 1-4",
+    "U1 | switch | full width | 200 mm | front | 1-8 | 9",
+  ]
+}
+
+test "long lists carry on to further sheets, and lose no row" {
+  var inventory = "rack A height=42 depth=600\n"
+  for unit in 1..=42 {
+    inventory.add("device d{unit} at={unit} height=1 depth={100 + unit}\n")
+  }
+
+  sheets = sheets_of(inventory, :a4)
+  lines = table_lines(sheets)
+  expect sheets.last()?.file_name == "a-side-2.svg"
+  for unit in 1..=42 {
+    expect lines.has("{500 - unit} mm | U{unit} | 1U | full width | rear")
+    expect lines.has("U{unit} | d{unit} | full width | {100 + unit} mm | front")
+  }
+}
