@@ -2,7 +2,7 @@
 import ./drawing { Label, Mark, Point, Rect, Style, faint_ink, ink }
 import ./elevation { device_style }
 import ./faces { Obstacle }
-import ./lettering { fitted, width_of }
+import ./lettering { fitted, smallest_size, width_of }
 import ./panel { Socket }
 import ./plate
 import ./rack { Device }
@@ -13,11 +13,12 @@ pub data Subject {
   device: read Device,
   sockets: [Socket],
   obstacle: Obstacle,
+  left: Int,       // Orders the panels of one level.
   pointer: Point,  // Where its leader line starts, at the edge of the rack.
 }
 
-const smallest_number = 2.6
-const largest_scale = 0.5
+const usual_scale = 0.34
+const usual_number = 3.3
 const padding = 2.0
 const title_height = 6.5
 const spacing = 3.0
@@ -36,7 +37,7 @@ fn tag_of(index: Int) -> Text {
   if index < 26 { letter } else { tag_of(index / 26 - 1) + letter }
 }
 
-// Cuts a panel into tiles that fit `room`. Each socket goes in the tile that has its top left
+// Cuts a panel into equal tiles that fit `room`. Each socket goes in the tile that has its top left
 // corner, so the tiles are smaller than the room by the size of the largest socket.
 fn tiles(sockets: [Socket], scale: F64, room: Rect) -> List<List<Socket>> {
   around = plate.bounds(sockets)
@@ -58,7 +59,8 @@ fn tiles(sockets: [Socket], scale: F64, room: Rect) -> List<List<Socket>> {
 
 fn tile_index(start: Int, whole: F64, room: F64, largest: F64) -> Int {
   if whole <= room + 0.001 { return 0 }
-  (F64(start) / (room - largest)).floor().to_int() else panic("a box has room for a socket")
+  count = (whole / (room - largest)).ceil()
+  (F64(start) / whole * count).floor().to_int() else panic("a box has room for a socket")
 }
 
 fn parts_of(subject: Subject, index: Int, column: Rect) -> List<Part> {
@@ -68,10 +70,11 @@ fn parts_of(subject: Subject, index: Int, column: Rect) -> List<Part> {
     height: column.height - title_height - 3.0 * padding,
   }
 
-  scale = max(
-    min(plate.scale_to_fit(subject.sockets, room), largest_scale),
-    smallest_number / plate.number_size(subject.sockets),
-  )
+  // A panel is squeezed to stay in one piece, as long as its numbers can be read.
+  number_size = plate.number_size(subject.sockets)
+  usual = max(usual_scale, usual_number / number_size)
+  squeezed = min(usual, plate.scale_to_fit(subject.sockets, room))
+  scale = if squeezed * number_size >= smallest_size { squeezed } else { usual }
   tag = tag_of(index)
   groups = tiles(subject.sockets, scale, room)
   List.filled_by(groups.size, at => Part {
@@ -87,7 +90,7 @@ fn title(part: Part, bar: Rect) -> List<Mark> {
   badge = Rect {
     x: bar.x,
     y: bar.center().y - 2.1,
-    width: width_of(part.tag, 2.8) + 2.2,
+    width: max(width_of(part.tag, 2.8) + 2.0, 4.2),
     height: 4.2,
   }
 
@@ -168,7 +171,9 @@ fn draw_page(parts: [Part], column: Rect) -> List<Mark> {
 // The marks for `column` on each sheet that the boxes need. There's always at least one sheet.
 pub fn pages(subjects: [Subject], column: Rect) -> List<List<Mark>> {
   var parts = List<Part>()
-  for index, at in subjects.sorted_indexes((a, b) => a.pointer.y < b.pointer.y) {
+  for index, at in subjects.sorted_indexes(
+    (a, b) => (a.pointer.y, a.left) < (b.pointer.y, b.left)
+  ) {
     parts.extend(parts_of(subjects[at], index, column))
   }
 

@@ -45,16 +45,24 @@ const row_gap = 2
 fn positions(rows: [Row]) -> List<Position> {
   var found = List<Position>(), top = 0
   for row_index, row in rows {
-    var left = 0, column = 0, height = 0
+    height = row.groups.map(group => group.kind.height).max() else 0
+    var left = 0, column = 0
     for group in row.groups {
+      kind = group.kind
       for _ in 0..group.count {
-        found.push(Position { kind: group.kind, row: row_index, column, left, top })
-        left += group.kind.width + socket_gap
+        found.push(Position {
+          kind,
+          row: row_index,
+          column,
+          left,
+          top: top + (height - kind.height) / 2,
+        })
+
+        left += kind.width + socket_gap
         column += 1
       }
 
       left += group_gap
-      height = max(height, group.kind.height)
     }
 
     top += height + row_gap

@@ -33,7 +33,13 @@ fn end_contents(rack: Rack, end: Side, body: Rect) -> List<Content> {
     marks.extend(face.marks)
     if face.obstacle is some(obstacle) {
       pointer = Point { x: frame.outside().right(), y: frame.rect(seen.outline).center().y }
-      subjects.push(Subject { device: seen.device, sockets, obstacle, pointer })
+      subjects.push(Subject {
+        device: seen.device,
+        sockets,
+        obstacle,
+        left: seen.outline.run.start,
+        pointer,
+      })
     }
   }
 

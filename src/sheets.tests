@@ -242,3 +242,19 @@ test "long lists carry on to further sheets, and lose no row" {
     expect lines.has("U{unit} | d{unit} | full width | {100 + unit} mm | front")
   }
 }
+
+test "a 52-port switch stays in one box on A4, and one level's boxes go from left to right" {
+  inventory = """
+    rack A height=42 depth=600
+    device core-switch at=9 height=1 depth=90
+      face 24 rj45, 2 sfp
+      face 24 rj45, 2 sfp
+    device west at=8 height=1 depth=90 width=half align=left
+      face 12 rj45
+    device east at=8 height=1 depth=90 width=half align=right
+      face 12 rj45
+    """
+  sheet = sheets_of(inventory, :a4)[0]
+  expect socket_labels(sheet, "core-switch").size == 52 and label_of(sheet, "A") is not none
+  expect socket_labels(sheet, "west")[0].at.y < socket_labels(sheet, "east")[0].at.y
+}
