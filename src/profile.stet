@@ -1,7 +1,8 @@
 // The devices in the side view, which shows how deep each one goes.
 import ./drawing { Label, Mark, Point, Rect, Style, faint_ink, ink }
 import ./elevation { Frame, cap_height, device_style, name_label, widest_visible }
-import ./lettering { fitted, smallest_size, width_of }
+import ./geometry { Span }
+import ./lettering { fitted, smallest_size, width_of, wrapped }
 import ./rack { Cabinet, Side }
 import ./view { Patch, Sighting }
 import ./wording { numbers_text }
@@ -35,86 +36,94 @@ fn socket_bars(rect: Rect, seen: Sighting) -> List<Mark> {
   marks
 }
 
-// The empty stretch next to a device's back. If another device faces it, they get half each.
-fn gap_behind(frame: Frame, seen: Sighting, all: [Sighting]) -> Rect {
-  own = frame.rect(seen.outline)
-  is_front = seen.device.side is :front
+// The empty stretch of one unit that's next to a device's back. If another device faces it there,
+// they get half each.
+fn gap_behind(frame: Frame, seen: Sighting, unit: Int, all: [Sighting]) -> Rect {
+  own = frame.rect(Patch { ..seen.outline, units: Span { start: unit, end: unit + 1 } })
   var width = frame.opening.width - own.width
   for other in all {
-    if not other.outline.units.overlaps(seen.outline.units) { continue }
-    theirs = frame.rect(other.outline)
+    if not other.outline.units.has(unit) { continue }
     if other.device.side != seen.device.side {
-      width = min(width, (frame.opening.width - own.width - theirs.width) / 2.0)
+      width = min(width, (frame.opening.width - own.width - frame.rect(other.outline).width) / 2.0)
     } else if other.device.depth > seen.device.depth {
       width = 0.0
     }
   }
 
-  Rect { ..own, x: if is_front { own.right() } else { own.x - width }, width: max(width, 0.0) }
+  x = if seen.device.side is :front { own.right() } else { own.x - width }
+  Rect { ..own, x, width: max(width, 0.0) }
 }
 
-// The numbers of the sockets at each end, where that end shows and there's room. Returns the room
-// that they leave between them.
-fn add_numbers(edit marks: List<Mark>, seen: Sighting, part: Patch, room: Rect, kept: F64) -> Rect {
-  var rest = room
-  for end in Side.all {
-    is_front = end is :front
-    shows = if is_front {
-      part.run.start == seen.outline.run.start
-    } else {
-      part.run.end == seen.outline.run.end
-    }
-
-    text = numbers_text(view.sockets_toward(seen.device, end))
-    width = width_of(text, smallest_size) + 1.0
-    if not shows or text.is_empty() or rest.width - width + 1.0 < kept { continue }
-    marks.push(:label(Label {
-      text,
-      at: room.at(if is_front { 0.0 } else { 1.0 }, 0.5),
-      size: smallest_size,
-      anchor: if is_front { :start } else { :end },
-      color: faint_ink,
-    }))
-
-    rest = Rect {
-      ..rest,
-      x: if is_front { rest.x + width } else { rest.x },
-      width: max(rest.width - width, 0.0),
-    }
+// The socket numbers at one end of a device, or no text if that end has none or is hidden.
+fn numbers_label(seen: Sighting, part: Patch, end: Side, room: Rect) -> Label {
+  is_front = end is :front
+  shows = if is_front {
+    part.run.start == seen.outline.run.start
+  } else {
+    part.run.end == seen.outline.run.end
   }
 
-  rest
+  Label {
+    text: if shows { numbers_text(view.sockets_toward(seen.device, end)) } else { "" },
+    at: room.at(if is_front { 0.0 } else { 1.0 }, 0.5),
+    size: smallest_size,
+    anchor: if is_front { :start } else { :end },
+    color: faint_ink,
+  }
 }
 
-// The name goes inside the device, or beside it if it's too shallow.
+// The name, with a second line for the devices that are wholly hidden behind this one. Without
+// those, a name that's too wide can use both lines.
+fn name_lines(name: Label, hidden: [Text], room: F64) -> List<Mark> {
+  small = Label { ..name, size: smallest_size }
+  halves = wrapped(name.text, smallest_size, room + width_of(" ", smallest_size))
+  (first, second) = if not hidden.is_empty() {
+    (small, Label { ..small, text: "hides {hidden.join(", ")}", color: faint_ink, is_bold: false })
+  } else if halves.size == 2 and halves[0].ends_with(" ") {
+    (Label { ..small, text: halves[0].trim_end() }, Label { ..small, text: halves[1] })
+  } else {
+    return [:label(fitted(name, room))]
+  }
+
+  [
+    :label(fitted(Label { ..first, at: Point { ..name.at, y: name.at.y - 1.05 } }, room)),
+    :label(fitted(Label { ..second, at: Point { ..name.at, y: name.at.y + 1.05 } }, room)),
+  ]
+}
+
+// The name goes inside the device, or beside it if it's too shallow. The socket numbers go at its
+// ends, if there's room for both.
 fn labels(frame: Frame, seen: Sighting, all: [Sighting]) -> List<Mark> {
   part = widest_visible(seen) else return []
-  inside = frame.rect(part).inset(1.5)
-  beside = gap_behind(frame, seen, all).inset(1.0)
+  inside = frame.rect(part).inset(1.4)
+  beside = gap_behind(frame, seen, part.units.end - 1, all).inset(1.0)
+  name = name_label(seen, inside, frame.name_size())
+  hidden = all
+    .filter(other => other.visible.is_empty() and other.covers.first() == seen.outline)
+    .map(other => other.device.name)
+  name_width =
+    max(width_of(name.text, name.size), width_of("hides {hidden.join(", ")}", smallest_size))
+  is_beside = name_width > inside.width and beside.width > inside.width
 
-  var name = name_label(seen, inside, frame.name_size())
-  hidden = all.filter(other => other.visible.is_empty() and other.covers.first() == seen.outline)
-  if seen.covers.is_empty() and not hidden.is_empty() {
-    name.text.add(" (hides {hidden.map(other => other.device.name).join(", ")})")
+  ends = Side.all.map(end => numbers_label(seen, part, end, inside))
+  widths = ends.map(label => width_of(label.text, label.size))
+  between = Rect { ..inside, x: inside.x + widths[0], width: inside.width - widths[0] - widths[1] }
+  has_numbers = between.width >= if is_beside { 1.0 } else { name_width + 2.0 }
+  marks =
+    ends.filter(label => has_numbers and not label.text.is_empty()).map(label => Mark.label(label))
+
+  if not is_beside {
+    room = if has_numbers { between } else { inside }
+    return marks + name_lines(Label { ..name, at: room.center() }, hidden, room.width)
   }
 
-  var marks = List<Mark>()
-  width = width_of(name.text, name.size)
-  if width > inside.width and beside.width > inside.width {
-    _ = add_numbers(edit marks, seen, part, inside, 0.0)
-    placed = if seen.device.side is :front {
-      Label { ..name, at: beside.at(0.0, 0.5), anchor: :start }
-    } else {
-      Label { ..name, at: beside.at(1.0, 0.5), anchor: :end }
-    }
-
-    marks.push(:label(fitted(placed, beside.width)))
-  } else {
-    rest = add_numbers(edit marks, seen, part, inside, width + 1.0)
-    marks.push(:label(fitted(Label { ..name, at: rest.center() }, rest.width)))
-  }
-
-  marks
+  is_front = seen.device.side is :front
+  at = beside.at(if is_front { 0.0 } else { 1.0 }, 0.5)
+  marks + name_lines(
+    Label { ..name, at, anchor: if is_front { :start } else { :end } },
+    hidden,
+    beside.width,
+  )
 }
 
 pub fn draw(frame: Frame, cabinet: Cabinet, sightings: [Sighting]) -> List<Mark> {

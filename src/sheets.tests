@@ -189,7 +189,7 @@ fn side_sheet(inventory: Str) -> Sheet {
 test "the side view has the front on the left, and says what a device hides" {
   sheet = side_sheet(shared_levels)
   expect found(sheet, "server").at.x < found(sheet, "power").at.x
-  expect label_of(sheet, "east (hides west)") is not none
+  expect found(sheet, "east").at.x == found(sheet, "hides west").at.x
 }
 
 test "the side view has the numbers of the sockets at each end" {
@@ -257,4 +257,16 @@ test "a 52-port switch stays in one box on A4, and one level's boxes go from lef
   sheet = sheets_of(inventory, :a4)[0]
   expect socket_labels(sheet, "core-switch").size == 52 and label_of(sheet, "A") is not none
   expect socket_labels(sheet, "west")[0].at.y < socket_labels(sheet, "east")[0].at.y
+}
+
+test "in the side view, a shallow device's name goes beside it, or else on two lines" {
+  inventory = """
+    rack A height=42 depth=800
+    device Patch panel at=2 height=1 depth=50
+    device server      at=1 height=1 depth=680
+    device Lower PDU   at=1 height=1 depth=90 side=rear
+    """
+  sheet = side_sheet(inventory)
+  expect found(sheet, "Patch panel").anchor == :start
+  expect found(sheet, "Lower").at.y < found(sheet, "PDU").at.y
 }
