@@ -124,6 +124,17 @@ fn title(part: Part, bar: Rect) -> List<Mark> {
   ]
 }
 
+// A box that's below the rack has no leader line, which would have to cross the elevation.
+fn leader(from: Point, to: Point) -> List<Mark> {
+  if to.x < from.x { return [] }
+  points = [from, Point { ..from, x: from.x + 2.0 }, Point { ..to, x: to.x - 2.0 }, to]
+  dot = Rect { x: from.x - 0.7, y: from.y - 0.7, width: 1.4, height: 1.4 }
+  [
+    :line(points, Style { stroke: accent, line_width: 0.2 }),
+    :box(dot, Style { fill: accent, corner: 0.7 }),
+  ]
+}
+
 fn draw(part: Part, box: Rect) -> List<Mark> {
   Subject { device, pointer, .. } = part.subject
   bar = Rect {
@@ -134,20 +145,9 @@ fn draw(part: Part, box: Rect) -> List<Mark> {
   }
 
   face = Rect { ..bar, y: bar.bottom(), height: box.height - title_height - padding }
-  entry = Point { x: box.x, y: bar.center().y }
-  leader = [
-    pointer,
-    Point { ..pointer, x: pointer.x + 2.5 },
-    Point { ..entry, x: entry.x - 2.5 },
-    entry,
-  ]
-  dot = Rect { x: pointer.x - 0.7, y: pointer.y - 0.7, width: 1.4, height: 1.4 }
-  var marks: List<Mark> = [
-    :line(leader, Style { stroke: accent, line_width: 0.25 }),
-    :box(dot, Style { fill: accent, corner: 0.7 }),
-    :box(box, Style { stroke: accent, line_width: 0.3, corner: 1.5 }),
-    :box(face, device_style(device.side, false)),
-  ]
+  var marks = leader(pointer, Point { x: box.x, y: bar.center().y })
+  marks.push(:box(box, Style { stroke: accent, line_width: 0.3, corner: 1.5 }))
+  marks.push(:box(face, device_style(device.side, false)))
   layout = plate.centered(part.sockets, part.scale, face.center())
   marks.extend(plate.draw(device.name, part.sockets, layout, false, []).marks)
   marks + title(part, bar)

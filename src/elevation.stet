@@ -20,7 +20,7 @@ pub const free_fill = "#eef7ea"
 pub data Frame { opening: Rect, top_unit: Int, unit_height: F64, scale_across: F64 }
 
 // The largest frame that fits at the top left of `room`. Front and rear views are to scale, and a
-// side view is squeezed from front to rear if it has to be.
+// side view is squeezed or stretched from front to rear to take all the width.
 pub fn Frame.new(cabinet: Cabinet, from: Viewpoint, room: Rect) -> Frame {
   widest = room.width - 2.0 * post_width
   units = F64(cabinet.height)
@@ -58,7 +58,7 @@ pub fn Frame.rect(self, patch: Patch) -> Rect {
   Rect { ..@band(patch.units), x, width: F64(patch.run.length()) * @scale_across }
 }
 
-pub fn Frame.name_size(self) -> F64 { (@unit_height * 0.28).clamp(smallest_size, 2.8) }
+pub fn Frame.name_size(self) -> F64 { (@unit_height * 0.28).clamp(smallest_size, 3.6) }
 
 // What is at the viewer's left and right.
 table edge_names(from: Viewpoint) -> (Str, Str) {

@@ -5,7 +5,7 @@ import ./elevation { Frame }
 import ./faces
 import ./page { Content, Paper }
 import ./profile
-import ./rack { Rack, Side }
+import ./rack { Cabinet, Rack, Side }
 import ./report
 import ./tables { Table }
 import ./view { Viewpoint }
@@ -13,19 +13,32 @@ import ./wording { file_stem }
 
 pub data Sheet { file_name: Text, from: Viewpoint, drawing: Drawing }
 
-// The rack takes at most this much of a sheet's width.
-const rack_share = 0.42
-
 const gutter = 11.0
 
-fn column_beside(frame: Frame, body: Rect) -> Rect {
-  x = frame.outside().right() + gutter
-  Rect { ..body, x, width: body.right() - x }
+// Where a sheet has its rack, and the column for its detail boxes or its lists.
+data Arrangement { frame: Frame, column: Rect }
+
+// The column is beside the rack, unless the rack is so short that it can be much larger above it.
+fn arrange(cabinet: Cabinet, from: Viewpoint, body: Rect) -> Arrangement {
+  at_left = Frame(cabinet, from, Rect { ..body, width: body.width * 0.44 })
+  top_room = Rect { ..body, width: body.width * 0.8, height: body.height * 0.6 }
+  on_top = Frame(cabinet, from, top_room)
+  if on_top.unit_height < at_left.unit_height * 1.3 {
+    x = at_left.outside().right() + gutter
+    return Arrangement { frame: at_left, column: Rect { ..body, x, width: body.right() - x } }
+  }
+
+  y = on_top.outside().bottom() + gutter / 2.0
+  centered = Rect { ..on_top.opening, x: body.center().x - on_top.opening.width / 2.0 }
+  Arrangement {
+    frame: Frame { ..on_top, opening: centered },
+    column: Rect { ..body, y, height: body.bottom() - y },
+  }
 }
 
 fn end_contents(rack: Rack, end: Side, body: Rect) -> List<Content> {
   from: Viewpoint = if end is :front { :front } else { :rear }
-  frame = Frame(rack.cabinet, from, Rect { ..body, width: body.width * rack_share })
+  Arrangement { frame, column } = arrange(rack.cabinet, from, body)
   var marks = frame.marks(rack, from), subjects = List<Subject>()
   for seen in view.look(rack, from) {
     sockets = view.sockets_toward(seen.device, end)
@@ -44,12 +57,11 @@ fn end_contents(rack: Rack, end: Side, body: Rect) -> List<Content> {
   }
 
   // Each sheet repeats the elevation, so that it can be used without the others.
-  details.pages(subjects, column_beside(frame, body))
-    .map(boxes => Content { from, marks: marks + boxes })
+  details.pages(subjects, column).map(boxes => Content { from, marks: marks + boxes })
 }
 
 fn side_contents(rack: Rack, body: Rect) -> List<Content> {
-  frame = Frame(rack.cabinet, :side, Rect { ..body, width: body.width * rack_share })
+  Arrangement { frame, column } = arrange(rack.cabinet, :side, body)
   marks = frame.marks(rack, :side) + profile.draw(frame, rack.cabinet, view.look(rack, :side))
   spaces = report.space_rows(rack)
   lists = [
@@ -64,8 +76,7 @@ fn side_contents(rack: Rack, body: Rect) -> List<Content> {
       rows: report.device_rows(rack),
     },
   ]
-  tables.pages(lists, column_beside(frame, body))
-    .map(listed => Content { from: :side, marks: marks + listed })
+  tables.pages(lists, column).map(listed => Content { from: :side, marks: marks + listed })
 }
 
 // The sheets of one view are numbered from the second on, as in a1-front.svg and a1-front-2.svg.

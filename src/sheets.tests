@@ -150,7 +150,11 @@ fn rows_of(rows: Rows) -> List<Row> {
   rows.map(((kind, count)) => Row { groups: [Group { kind, count }] })
 }
 
-test "every socket is numbered where it can be read" (fittings: Fittings, paper: Paper) {
+test "every socket is numbered where it can be read" (
+  fittings: Fittings,
+  paper: Paper,
+  is_tall: Bool,
+) {
   set_time_limit(120s)
   var devices = samples.rack_of(fittings.map(fitted => fitted.sketch)).devices
   for at in 0..devices.size {
@@ -159,7 +163,8 @@ test "every socket is numbered where it can be read" (fittings: Fittings, paper:
     devices[at] = Device { ..devices[at], name: "device {at}", panels }
   }
 
-  expect_every_socket_numbered(Rack(samples.cabinet(), devices), paper)
+  cabinet = Cabinet { ..samples.cabinet(), height: if is_tall { 48 } else { 6 } }
+  expect_every_socket_numbered(Rack(cabinet, devices), paper)
 }
 
 test "a panel that's too wide or too tall for one box is cut into parts" {
@@ -269,4 +274,11 @@ test "in the side view, a shallow device's name goes beside it, or else on two l
   sheet = side_sheet(inventory)
   expect found(sheet, "Patch panel").anchor == :start
   expect found(sheet, "Lower").at.y < found(sheet, "PDU").at.y
+}
+
+test "a short rack is drawn large, with its boxes below it" {
+  sheet =
+    sheets_of("rack A height=6 depth=400\ndevice a at=6 height=1 depth=90\nface 40 lc", :a4)[0]
+  expect found(sheet, "RIGHT").at.x - found(sheet, "LEFT").at.x > 130.0
+  expect found(sheet, "U6 · enlarged").at.y > found(sheet, "LEFT").at.y + 80.0
 }
