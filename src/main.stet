@@ -32,15 +32,28 @@ fn read_racks(inventory: Path) -> List<Rack> {
 
 fn save_sheets(racks: [Rack], folder: Path, paper: Paper) {
   io.make_folders(folder)
+  earlier = io.list_names(folder)
   for rack in racks {
+    var saved = Set<Text>()
     for sheet in sheets.draw(rack, paper) {
       io.save("{folder}/{sheet.file_name}", sheet.drawing.svg())
       Console.print(sheet.file_name)
+      _ = saved.add(sheet.file_name)
+    }
+
+    // A rack may need fewer sheets than it did, and an old one mustn't be printed with the rest.
+    for name in earlier {
+      if sheets.is_further_sheet(rack, name) and not saved.has(name) {
+        complain("{name} is left from an earlier run, and is out of date")
+      }
     }
   }
 }
 
 fn run(command: Command) {
+  // Nothing is saved unless the whole inventory was accepted.
+  claim before io.save(_, _, _) { placement.racks_in returned _ }
+
   match command {
     :check(inventory) => {
       reports = read_racks(inventory.path()).map(rack => report.text(rack))

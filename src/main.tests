@@ -113,3 +113,18 @@ test "draw says so if it can't save" with scenarios {
     expect ran.exit_code == 3 and ran.stderr.starts_with("racksheets: the sheets are incomplete: ")
   })
 }
+
+test "draw points out sheets that a rack no longer has, and leaves them alone" with scenarios {
+  with_inventory(fitting, () => {
+    expect run_command("draw in -o out").exit_code == 0
+    for name in ["a-rear-2.svg", "a-rear-old.svg", "b-rear-2.svg"] {
+      write_file("out/{name}", "old")
+    }
+
+    ran = run_command("draw in -o out")
+    expect ran.exit_code == 0
+    expect ran.stderr
+      == "racksheets: a-rear-2.svg is left from an earlier run, and is out of date\n"
+    expect read_file("out/a-rear-2.svg") == "old"
+  })
+}

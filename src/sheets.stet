@@ -85,6 +85,14 @@ fn file_name(rack: Rack, from: Viewpoint, number: Int) -> Text {
   "{file_stem(rack.cabinet.name)}-{from.name}{suffix}.svg"
 }
 
+// Whether this is the name of a second or later sheet of one of the rack's views.
+pub fn is_further_sheet(rack: Rack, name: Str) -> Bool {
+  rest =
+    name.strip_prefix("{file_stem(rack.cabinet.name)}-")?.strip_suffix(".svg") else return false
+  (view_name, some(number)) = rest.cut('-') else return false
+  Viewpoint.from_name(view_name) is not none and number.parse_digits(10) is not none
+}
+
 pub fn draw(rack: Rack, paper: Paper) -> List<Sheet> {
   body = page.body(paper, rack.cabinet)
   views = [
