@@ -12,11 +12,36 @@
 ## Rules that must always hold
 1. No two devices on my sheets need the same space, and none sticks out of the rack. Two share a
    level only if their widths or their depths leave room for both.
-2. I'm told of every clash, with both devices' names, and a rack in which everything fits is never
-   refused.
+2. I'm told of every clash, with both devices' names, and a rack is never refused if everything
+   fits where I put it.
 3. Occupied and free units add up to the rack's height.
 4. A space that's listed as free really is empty, to the depth that's listed.
 5. Every socket is numbered somewhere, large enough to read. It has the same number in every view,
    and no other socket of its device has that number.
 6. What's on my left at the front is on my right at the rear, and I'm shown just what I could see
    from where I stand.
+
+## Other rules that a user would notice
+- A unit counts as occupied if any device is in it, however narrow or shallow.
+- A device is ghosted if it starts more than 150 mm in from the viewer's edge of the rack. So the
+  back of a server that nearly fills the rack's depth is drawn solid.
+- A gap between a front device and a rear one isn't listed as free, since it has no rails.
+- Listed free spaces don't overlap. Neighbours are joined only if they have the same depth, so two
+  that are listed apart may still take one taller or wider device, at the lesser depth.
+- Devices with a full position are placed first, then those with only a level, and then the rest.
+  Each takes the first place with room, and nothing is moved afterward to make room for a later one.
+  A place that the program chose has a star on the sheets.
+- A mistake of form stops the reading at its line. Once the form is right, all that doesn't fit is
+  reported together.
+- Two devices may have the same name. Two racks may not have names that differ only in case or
+  punctuation, since their files would have the same names.
+- `draw` replaces a rack's earlier sheets. It warns of any that the rack no longer needs, but never
+  deletes a file.
+- Sockets are schematic: rows line up on the left, and shrink to fit their face. A row that couldn't
+  physically fit isn't refused.
+- A panel is crowded if its numbers would be under 2.5 mm. Under 2 mm they're only in its detail
+  box. A panel that's too large for one box is cut into numbered parts.
+- A name that doesn't fit its place loses its middle. The list of devices always has it in full.
+- The side view is from the right, and has its own scale from front to rear, with a ruler. It gives
+  socket numbers as ranges, where there's room.
+- A rack that's too tall to be read on the paper (over 53U on A4) gets a longer sheet.
