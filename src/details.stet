@@ -19,6 +19,7 @@ pub data Subject {
 
 const usual_scale = 0.34
 const usual_number = 3.3
+const cut_number = 2.5  // For a panel that's cut up, where larger numbers would mean more parts.
 const padding = 2.0
 const title_height = 6.5
 const spacing = 3.0
@@ -74,7 +75,7 @@ fn parts_of(subject: Subject, index: Int, column: Rect) -> List<Part> {
   number_size = plate.number_size(subject.sockets)
   usual = max(usual_scale, usual_number / number_size)
   squeezed = min(usual, plate.scale_to_fit(subject.sockets, room))
-  scale = if squeezed * number_size >= smallest_size { squeezed } else { usual }
+  scale = if squeezed * number_size >= smallest_size { squeezed } else { cut_number / number_size }
   tag = tag_of(index)
   groups = tiles(subject.sockets, scale, room)
   List.filled_by(groups.size, at => Part {
