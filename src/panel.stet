@@ -42,14 +42,65 @@ const socket_gap = 1
 const group_gap = 5
 const row_gap = 2
 
+// The kind of each socket that these groups list, from left to right.
+spec fn kinds_in(groups: [Group]) -> [Kind] {
+  groups.flat_map(group => range_list(0, group.count).map(_ => group.kind))
+}
+
+spec fn is_listed(position: Position, rows: [Row]) -> Bool {
+  if not 0 <= position.row < rows.size { return false }
+  kinds = kinds_in(rows[position.row].groups)
+  0 <= position.column < kinds.size and kinds[position.column] == position.kind
+}
+
+spec fn comes_before(a: Position, b: Position, order: Order) -> Bool {
+  match order {
+    :rows => a.row < b.row or (a.row == b.row and a.column < b.column)
+    :columns => a.column < b.column or (a.column == b.column and a.row < b.row)
+  }
+}
+
+spec fn are_in_order(places: [Position], order: Order) -> Bool {
+  every later in 0..places.size {
+    every earlier in 0..later { comes_before(places[earlier], places[later], order) }
+  }
+}
+
+spec fn socket_count(rows: [Row]) -> Int { rows.sum(row => kinds_in(row.groups).size) }
+
+// There are as many sockets as the rows list, each has the kind that's listed for its row and
+// column, and they're strictly in order. So every listed socket is there once.
+pub spec fn are_as_listed(sockets: [Socket], rows: [Row], order: Order) -> Bool {
+  sockets.size == socket_count(rows)
+    and every socket in sockets { is_listed(socket.position, rows) }
+    and are_in_order(sockets.map(socket => socket.position), order)
+}
+
 fn positions(rows: [Row]) -> List<Position> {
+  claim result.size == socket_count(rows)
+  claim every position in result { is_listed(position, rows) }
+  claim are_in_order(result, :rows)
+
   var found = List<Position>(), top = 0
   for row_index, row in rows {
+    invariant found.size == socket_count(rows[..row_index])
+
     height = row.groups.map(group => group.kind.height).max() else 0
     var left = 0, column = 0
-    for group in row.groups {
+    for group_index, group in row.groups {
+      invariant column == kinds_in(row.groups[..group_index]).size
+      invariant found.size == socket_count(rows[..row_index]) + column
+      invariant every position in found {
+        is_listed(position, rows)
+          and (position.row < row_index or (position.row == row_index and position.column < column))
+      }
+
       kind = group.kind
-      for _ in 0..group.count {
+      spec first_column = column
+      proof kinds_of_group(row.groups, group_index)
+      for done in 0..group.count {
+        invariant column == first_column + done
+
         found.push(Position {
           kind,
           row: row_index,
@@ -71,12 +122,22 @@ fn positions(rows: [Row]) -> List<Position> {
   found
 }
 
+proof fn kinds_of_group(groups: [Group], at: Int) {
+  require 0 <= at < groups.size
+
+  spec start = kinds_in(groups[..at]).size
+  spec end = start + groups[at].count
+  claim kinds_in(groups[..at + 1]).size == end and end <= kinds_in(groups).size
+  claim every column in start..end { kinds_in(groups)[column] == groups[at].kind }
+}
+
 spec fn counts_up_from(sockets: [Socket], first: Int) -> Bool {
   every at, socket in sockets { socket.number == first + at }
 }
 
 fn numbered(rows: [Row], order: Order, first: Int) -> List<Socket> {
   claim counts_up_from(result, first)
+  claim are_as_listed(result, rows, order)
 
   var ordered = positions(rows)
   if order is :columns { ordered.sort_by(position => (position.column, position.row)) }
@@ -91,6 +152,9 @@ pub type Panels { pub readonly face: List<Socket>, pub readonly back: List<Socke
 pub Panels is Equal
 
 pub fn Panels.new(face_rows: [Row], back_rows: [Row], order: Order) -> Panels {
+  claim are_as_listed(result.face, face_rows, order)
+  claim are_as_listed(result.back, back_rows, order)
+
   face = numbered(face_rows, order, 1)
   back = numbered(back_rows, order, face.size + 1)
   Panels { face, back }
