@@ -29,15 +29,80 @@ spec fn is_free(rack: Rack, space: Volume) -> Bool {
     and every device in rack.devices { not device.body(rack.cabinet).overlaps(space) }
 }
 
-// The free stretches, from front to rear, of one part of a level. A gap between two devices is left
-// out, since there are no rails there to mount anything on.
-fn spaces_through(rack: Rack, units: Span, across: Span) -> List<Volume> {
-  require units.is_within(1, rack.cabinet.height + 1), across.is_within(0, opening_width)
-  claim every space in result { is_free(rack, space) }
+spec fn is_taken(rack: Rack, unit: Int, x: Int, along: Int) -> Bool {
+  any device in rack.devices { device.body(rack.cabinet).has(unit, x, along) }
+}
 
+// At this millimetre across this unit, the stretch ends only at a device or at the rack's edge.
+spec fn is_stopped(rack: Rack, unit: Int, x: Int, along: Span) -> Bool {
+  (along.start == 0 or is_taken(rack, unit, x, along.start - 1))
+    and (along.end == rack.cabinet.depth or is_taken(rack, unit, x, along.end))
+}
+
+// The space is empty, it starts at the front or the rear rails, and no part of it could be deeper.
+spec fn is_free_in_full(rack: Rack, space: Volume) -> Bool {
+  is_free(rack, space)
+    and (space.along.start == 0 or space.along.end == rack.cabinet.depth)
+    and every unit in space.units.start..space.units.end {
+      every x in space.across.start..space.across.end { is_stopped(rack, unit, x, space.along) }
+    }
+}
+
+// Something could still be mounted at this millimetre across this unit.
+spec fn has_free_rail(rack: Rack, unit: Int, x: Int) -> Bool {
+  not is_taken(rack, unit, x, 0) or not is_taken(rack, unit, x, rack.cabinet.depth - 1)
+}
+
+spec fn covers(space: Volume, unit: Int, x: Int) -> Bool {
+  space.units.start <= unit < space.units.end and space.across.start <= x < space.across.end
+}
+
+spec fn times_listed(spaces: [Volume], unit: Int, x: Int) -> Int {
+  spaces.count(space => covers(space, unit, x))
+}
+
+// No device in this unit starts or ends strictly between `left` and `right`.
+spec fn has_no_edge(rack: Rack, unit: Int, left: Int, right: Int) -> Bool {
+  every device in rack.devices {
+    if device.units.has(unit) {
+      not left < device.across.start < right and not left < device.across.end < right
+    }
+  }
+}
+
+// The free stretches, from front to rear, of one part of a unit. A gap between two devices is left
+// out, since there are no rails there to mount anything on.
+fn spaces_through(rack: Rack, unit: Int, across: Span) -> List<Volume> {
+  require 1 <= unit <= rack.cabinet.height, across.is_within(0, opening_width)
+  proved require has_no_edge(rack, unit, across.start, across.end)
+  claim every space in result { is_free_in_full(rack, space) }
+  claim every space in result {
+    space.units.start == unit and space.units.end == unit + 1 and space.across == across
+  }
+
+  claim every x in across.start..across.end { result.size == Int(has_free_rail(rack, unit, x)) }
+
+  units = Span { start: unit, end: unit + 1 }
   depth: Int = rack.cabinet.depth
   var first_taken = depth, last_taken = 0
-  for device in rack.devices {
+  for at, device in rack.devices {
+    invariant (first_taken == depth and last_taken == 0)
+      or (first_taken < last_taken and (first_taken == 0 or last_taken == depth))
+    invariant every other in rack.devices[..at] {
+      if other.units.overlaps(units) and other.across.overlaps(across) {
+        first_taken <= other.body(rack.cabinet).along.start
+          and other.body(rack.cabinet).along.end <= last_taken
+      }
+    }
+
+    invariant every x in across.start..across.end {
+      first_taken == depth or is_taken(rack, unit, x, first_taken)
+    }
+
+    invariant every x in across.start..across.end {
+      last_taken == 0 or is_taken(rack, unit, x, last_taken - 1)
+    }
+
     if device.units.overlaps(units) and device.across.overlaps(across) {
       along = device.body(rack.cabinet).along
       first_taken = min(first_taken, along.start)
@@ -59,6 +124,9 @@ fn spaces_through(rack: Rack, units: Span, across: Span) -> List<Volume> {
 
 // The nearest edge to the right of `left`, of a device in this unit or of the opening.
 fn next_edge(rack: Rack, unit: Int, left: Int) -> Int {
+  claim has_no_edge(rack, unit, left, result)
+  claim result <= opening_width and (left < result or result == opening_width)
+
   var nearest = opening_width
   for device in rack.devices {
     if not device.units.has(unit) { continue }
@@ -94,18 +162,53 @@ fn add_joining(edit spaces: List<Volume>, next: Volume) {
   spaces.push(next)
 }
 
-fn spaces_in_unit(rack: Rack, unit: Int) -> List<Volume> {
-  require 1 <= unit <= rack.cabinet.height
-  claim every space in result { is_free(rack, space) }
+// Joining changes neither what is covered, nor how deep it is.
+fn add_all(edit spaces: List<Volume>, more: [Volume]) {
+  claim every unit: Int {
+    every x: Int {
+      times_listed(spaces, unit, x)
+        == times_listed(old spaces, unit, x) + times_listed(more, unit, x)
+    }
+  }
 
-  units = Span { start: unit, end: unit + 1 }
-  var spaces = List<Volume>(), left = 0
-  while left < opening_width {
-    right = next_edge(rack, unit, left)
-    for space in spaces_through(rack, units, Span { start: left, end: right }) {
-      add_joining(edit spaces, space)
+  claim every rack: Rack {
+    if every space in old spaces + more { is_free_in_full(rack, space) } {
+      every space in spaces { is_free_in_full(rack, space) }
+    }
+  }
+
+  for at, next in more {
+    invariant every unit: Int {
+      every x: Int {
+        times_listed(spaces, unit, x)
+          == times_listed(old spaces, unit, x) + times_listed(more[..at], unit, x)
+      }
     }
 
+    add_joining(edit spaces, next)
+  }
+}
+
+fn spaces_in_unit(rack: Rack, unit: Int) -> List<Volume> {
+  require 1 <= unit <= rack.cabinet.height
+  claim every space in result { is_free_in_full(rack, space) }
+  claim every other: Int {
+    every x in 0..opening_width {
+      times_listed(result, other, x) == Int(other == unit and has_free_rail(rack, unit, x))
+    }
+  }
+
+  var spaces = List<Volume>(), left = 0
+  while left < opening_width {
+    invariant every other: Int {
+      every x in 0..opening_width {
+        times_listed(spaces, other, x)
+          == Int(other == unit and x < left and has_free_rail(rack, unit, x))
+      }
+    }
+
+    right = next_edge(rack, unit, left)
+    add_all(edit spaces, spaces_through(rack, unit, Span { start: left, end: right }))
     left = right
   }
 
@@ -113,14 +216,27 @@ fn spaces_in_unit(rack: Rack, unit: Int) -> List<Volume> {
 }
 
 // The spaces where something could still be mounted: the deepest first, and then from the top down.
-// They don't overlap each other.
 pub fn free_spaces(rack: Rack) -> List<Volume> {
-  claim every space in result { is_free(rack, space) }
+  claim every space in result { is_free_in_full(rack, space) }
+
+  // No room is missed, and no two spaces overlap.
+  claim every unit in 1..rack.cabinet.height + 1 {
+    every x in 0..opening_width {
+      times_listed(result, unit, x) == if has_free_rail(rack, unit, x) { 1 } else { 0 }
+    }
+  }
+
   claim every at in 1..result.size { result[at - 1].along.length() >= result[at].along.length() }
 
   var spaces = List<Volume>()
   for unit in 1..rack.cabinet.height + 1 {
-    for space in spaces_in_unit(rack, unit) { add_joining(edit spaces, space) }
+    invariant every other in 1..rack.cabinet.height + 1 {
+      every x in 0..opening_width {
+        times_listed(spaces, other, x) == Int(other < unit and has_free_rail(rack, other, x))
+      }
+    }
+
+    add_all(edit spaces, spaces_in_unit(rack, unit))
   }
 
   spaces.sorted_by(space => (-space.along.length(), -space.units.end))
@@ -134,6 +250,12 @@ pub table Access | text: Str {
 }
 
 pub fn access(cabinet: Cabinet, space: Volume) -> Access {
+  // The rails that are named for a listed space are those that it touches.
+  claim if cabinet.holds(space) and (space.along.start == 0 or space.along.end == cabinet.depth) {
+    (result is :front | :either) == (space.along.start == 0)
+      and (result is :rear | :either) == (space.along.end == cabinet.depth)
+  }
+
   if space.along.start > 0 {
     :rear
   } else if space.along.end < cabinet.depth {
