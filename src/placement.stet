@@ -1,13 +1,43 @@
 // Puts the items of an inventory in their rack, and explains why if they don't fit.
-import ./geometry { Span, opening_width }
+import ./geometry { Span, Volume, opening_width }
 import ./inventory { Item, Listing, Problem }
 import ./panel { Panels }
-import ./rack { Cabinet, Device, Rack, is_clash }
+import ./rack { Cabinet, Device, Rack }
 import ./wording { file_stem, units_text }
 
 pub data Refusal { problems: List<Problem> }
 
-// The sockets are left out until the device is known to fit, since many places may be tried.
+// The device has all that its line gave, and is starred if the line left its place open.
+spec fn is_as_listed(device: Device, item: Item) -> Bool {
+  device.name == item.name
+    and device.line == item.line
+    and device.side == item.side
+    and device.depth == item.depth
+    and device.units.end - device.units.start == item.height
+    and device.across.end - device.across.start == item.width
+    and (item.level is none or item.level == device.units.start)
+    and (item.offset is none or item.offset == device.across.start)
+    and device.is_place_chosen
+      == (item.level is none or (item.offset is none and item.width < opening_width))
+}
+
+spec fn has_listed_sockets(device: Device, item: Item) -> Bool {
+  panel.are_as_listed(device.panels.face, item.face, item.order)
+    and panel.are_as_listed(device.panels.back, item.back, item.order)
+}
+
+// There's one device for each item, in the same order, and no other.
+spec fn are_the_items(devices: [Device], items: [Item]) -> Bool {
+  devices.size == items.size and every at, item in items {
+    is_as_listed(devices[at], item) and has_listed_sockets(devices[at], item)
+  }
+}
+
+pub spec fn is_built_from(rack: Rack, listing: Listing) -> Bool {
+  rack.cabinet == listing.cabinet and are_the_items(rack.devices, listing.items)
+}
+
+// The sockets are left out until every device has its place, since many places may be tried.
 fn device_at(item: Item, level: Int, offset: Int) -> Device {
   Device {
     name: item.name,
@@ -26,26 +56,28 @@ fn has_open_place(item: Item) -> Bool {
 
 // The lowest place that the item's own settings allow, and the leftmost at that level. Such a place
 // always touches the cabinet or another device, below and on the left, so only those are tried.
-fn first_fit(cabinet: Cabinet, placed: [Device], item: Item) -> Device? {
+fn first_fit(cabinet: Cabinet, taken: [Volume], item: Item) -> Device? {
+  claim if result is some(device) { is_as_listed(device, item) }
+
   levels = if item.level is some(level) {
     [Int(level)].list()
   } else {
-    ascending([1] + placed.map(device => device.units.end))
+    ascending([1] + taken.map(body => body.units.end))
   }
 
   for level in levels {
     units = Span { start: level, end: level + item.height }
-    neighbours = placed.filter(device => device.units.overlaps(units))
+    neighbours = taken.filter(body => body.units.overlaps(units))
     offsets = if item.offset is some(offset) {
       [Int(offset)].list()
     } else {
-      ascending([0] + neighbours.map(device => device.across.end))
+      ascending([0] + neighbours.map(body => body.across.end))
     }
 
     for offset in offsets {
       device = device_at(item, level, offset)
-      is_clear = not neighbours.any(other => is_clash(cabinet, device, other))
-      if is_clear and cabinet.holds(device.body(cabinet)) { return device }
+      body = device.body(cabinet)
+      if cabinet.holds(body) and not neighbours.any(other => other.overlaps(body)) { return device }
     }
   }
 
@@ -54,23 +86,53 @@ fn first_fit(cabinet: Cabinet, placed: [Device], item: Item) -> Device? {
 
 fn ascending(numbers: [Int]) -> List<Int> { Set.of(numbers).keys().sorted() }
 
+// The item at its own level, whether or not it fits there, so that what it clashes with can be
+// named.
+fn at_given_level(item: Item) -> Device? { device_at(item, try item.level, item.offset else 0) }
+
+// The place of each item whose line gives all of it, and none for the others.
+fn given_places(items: [Item]) -> List<Device?> {
+  items.map(item => if has_open_place(item) { none } else { at_given_level(item) })
+}
+
+// Each item's place, or none if it has no level and finds no room. Those with less freedom go
+// first.
+fn choose_places(listing: Listing) -> List<Device?> {
+  claim result.size == listing.items.size
+  claim every at, item in listing.items {
+    if result[at] is some(device) { is_as_listed(device, item) }
+  }
+
+  var places = given_places(listing.items)
+  for has_level in [true, false] {
+    for at, item in listing.items {
+      if not has_open_place(item) or (item.level is not none) != has_level { continue }
+      taken = places.filter_map(place => place?.body(listing.cabinet))
+      places[at] = first_fit(listing.cabinet, taken, item) else at_given_level(item)
+    }
+  }
+
+  places
+}
+
 data Arrangement { devices: List<Device>, left_over: List<Item> }
 
-// Items with less freedom go first. One whose level is given goes there even if it doesn't fit, so
-// that what it clashes with can be named.
 fn arrange(listing: Listing) -> Arrangement {
+  claim if result.left_over.is_empty() { are_the_items(result.devices, listing.items) }
+
   var devices = List<Device>(), left_over = List<Item>()
-  for item in listing.items.sorted_by(item => (item.level is none, has_open_place(item))) {
-    if first_fit(listing.cabinet, devices, item) is some(device) {
+  for at, place in choose_places(listing) {
+    invariant if left_over.is_empty() { are_the_items(devices, listing.items[..at]) }
+
+    item = listing.items[at]
+    if place is some(device) {
       devices.push(Device { ..device, panels: Panels(item.face, item.back, item.order) })
-    } else if item.level is some(level) {
-      devices.push(device_at(item, level, item.offset else 0))
     } else {
       left_over.push(item)
     }
   }
 
-  Arrangement { devices: devices.sorted_by(device => device.line), left_over }
+  Arrangement { devices, left_over }
 }
 
 fn no_room_problem(cabinet: Cabinet, item: Item) -> Problem {
@@ -105,6 +167,9 @@ fn clash_problem(cabinet: Cabinet, first: Device, second: Device) -> Problem {
 
 // Fails with every problem that the rack has, in the order of the inventory's lines.
 pub fn build(listing: Listing) -> Rack {
+  claim if succeeds { is_built_from(result, listing) }
+  claim if fails refusal { not refusal.problems.is_empty() }
+
   cabinet = listing.cabinet
   Arrangement { devices, left_over } = arrange(listing)
   var problems = left_over.map(item => no_room_problem(cabinet, item))
@@ -137,13 +202,24 @@ fn naming_problems(listings: [Listing]) -> List<Problem> {
 
 // Reads an inventory. Fails with its first mistake of form, or else with all that doesn't fit.
 pub fn racks_in(text: Str) -> List<Rack> {
+  // No rack is left out, and each has just the devices that were listed for it.
+  claim if succeeds {
+    inventory.parse(text) returns listings
+      and result.size == listings.size
+      and every at, listing in listings { is_built_from(result[at], listing) }
+  }
+
   listings = inventory.parse(text) catch problem { fail Refusal { problems: [problem] } }
   if listings.is_empty() {
     fail Refusal { problems: [Problem { line: 1, message: "the inventory has no rack" }] }
   }
 
   var racks = List<Rack>(), problems = naming_problems(listings)
-  for listing in listings {
+  for at, listing in listings {
+    invariant if problems.is_empty() {
+      racks.size == at and every done in 0..at { is_built_from(racks[done], listings[done]) }
+    }
+
     racks.push(build(listing)) catch refusal { problems.extend(refusal.problems) }
   }
 

@@ -57,7 +57,8 @@ test "the first fit is what trying every cell would find" (sketches: Sketches, w
     }
   }
 
-  expect first_fit(rack.cabinet, rack.devices, item) == fits.first()
+  taken = rack.devices.map(device => device.body(rack.cabinet))
+  expect first_fit(rack.cabinet, taken, item) == fits.first()
 }
 
 test "a placed device has its sockets" {

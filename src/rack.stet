@@ -94,6 +94,9 @@ pub data DoesNotFit { sticking_out: List<Device>, clashes: List<Clash> }
 pub fn Rack.new(cabinet: Cabinet, devices: [Device]) -> Rack {
   claim succeeds == (are_inside(cabinet, devices) and are_apart(cabinet, devices))
   claim if succeeds { result.cabinet == cabinet and result.devices == devices }
+  claim if fails misfit {
+    not misfit.sticking_out.is_empty() or not misfit.clashes.is_empty()
+  }
 
   sticking_out = devices.filter(device => not cabinet.holds(device.body(cabinet)))
   clashes = find_clashes(cabinet, devices)
