@@ -54,10 +54,101 @@ fn has_open_place(item: Item) -> Bool {
   item.level is none or (item.offset is none and item.width < opening_width)
 }
 
-// The lowest place that the item's own settings allow, and the leftmost at that level. Such a place
-// always touches the cabinet or another device, below and on the left, so only those are tried.
+// The item's own settings allow this level and offset, and there it's inside and clear of the rest.
+spec fn has_room(cabinet: Cabinet, taken: [Volume], item: Item, level: Int, offset: Int) -> Bool {
+  front = if item.side is :front { 0 } else { cabinet.depth - item.depth }
+  (item.level is none or item.level == level)
+    and (item.offset is none or item.offset == offset)
+    and 1 <= level
+    and level + item.height - 1 <= cabinet.height
+    and 0 <= offset
+    and offset + item.width <= opening_width
+    and item.depth <= cabinet.depth
+    and every body in taken {
+      level + item.height <= body.units.start
+        or body.units.end <= level
+        or offset + item.width <= body.across.start
+        or body.across.end <= offset
+        or front + item.depth <= body.along.start
+        or body.along.end <= front
+    }
+}
+
+// The greatest edge that's no more than `limit`, or else `floor`.
+spec fn edge_before(edges: [Int], floor: Int, limit: Int) -> Int {
+  claim floor <= result and (result == floor or (result <= limit and edges.has(result)))
+  claim every edge in edges {
+    if edge <= limit { edge <= result }
+  }
+
+  last = edges.last() else return floor
+  rest = edge_before(edges[..edges.size - 1], floor, limit)
+  if rest < last <= limit { last } else { rest }
+}
+
+// The leftmost place with room at this level. It always touches the cabinet or another device on
+// the left, so only those are tried.
+fn leftmost_fit(cabinet: Cabinet, taken: [Volume], item: Item, level: Int) -> Device? {
+  proved require item.level is none or item.level == level
+  claim if result is some(device) {
+    is_as_listed(device, item)
+      and device.units.start == level
+      and has_room(cabinet, taken, item, level, device.across.start)
+  }
+
+  claim every offset: Int {
+    if has_room(cabinet, taken, item, level, offset) {
+      result is some(device) and device.across.start <= offset
+    }
+  }
+
+  units = Span { start: level, end: level + item.height }
+  neighbours = taken.filter(body => body.units.overlaps(units))
+  offsets = if item.offset is some(offset) {
+    [Int(offset)].list()
+  } else {
+    ascending([0] + neighbours.map(body => body.across.end))
+  }
+
+  prove every offset: Int {
+    if has_room(cabinet, taken, item, level, offset) {
+      any tried in offsets {
+        tried <= offset and has_room(cabinet, taken, item, level, tried)
+      }
+    }
+  } by {
+    if item.offset is none {
+      spec slid = edge_before(neighbours.map(body => body.across.end), 0, offset)
+      prove has_room(cabinet, taken, item, level, slid)
+    }
+  }
+
+  for offset in offsets {
+    device = device_at(item, level, offset)
+    body = device.body(cabinet)
+    if cabinet.holds(body) and not neighbours.any(other => other.overlaps(body)) { return device }
+  }
+
+  none
+}
+
+// The lowest place that the item's own settings allow, and the leftmost at that level. It always
+// rests on the cabinet's floor or on another device, so only those levels are tried.
 fn first_fit(cabinet: Cabinet, taken: [Volume], item: Item) -> Device? {
-  claim if result is some(device) { is_as_listed(device, item) }
+  claim if result is some(device) {
+    is_as_listed(device, item)
+      and has_room(cabinet, taken, item, device.units.start, device.across.start)
+  }
+
+  claim every level: Int {
+    every offset: Int {
+      if has_room(cabinet, taken, item, level, offset) {
+        result is some(device)
+          and (device.units.start < level
+            or (device.units.start == level and device.across.start <= offset))
+      }
+    }
+  }
 
   levels = if item.level is some(level) {
     [Int(level)].list()
@@ -65,26 +156,40 @@ fn first_fit(cabinet: Cabinet, taken: [Volume], item: Item) -> Device? {
     ascending([1] + taken.map(body => body.units.end))
   }
 
-  for level in levels {
-    units = Span { start: level, end: level + item.height }
-    neighbours = taken.filter(body => body.units.overlaps(units))
-    offsets = if item.offset is some(offset) {
-      [Int(offset)].list()
-    } else {
-      ascending([0] + neighbours.map(body => body.across.end))
+  prove every level: Int {
+    every offset: Int {
+      if has_room(cabinet, taken, item, level, offset) {
+        any tried in levels {
+          tried <= level and has_room(cabinet, taken, item, tried, offset)
+        }
+      }
+    }
+  } by {
+    if item.level is none {
+      spec slid = edge_before(taken.map(body => body.units.end), 1, level)
+      prove has_room(cabinet, taken, item, slid, offset)
+    }
+  }
+
+  for at, level in levels {
+    invariant every tried in levels[..at] {
+      every offset: Int { not has_room(cabinet, taken, item, tried, offset) }
     }
 
-    for offset in offsets {
-      device = device_at(item, level, offset)
-      body = device.body(cabinet)
-      if cabinet.holds(body) and not neighbours.any(other => other.overlaps(body)) { return device }
-    }
+    if leftmost_fit(cabinet, taken, item, level) is some(device) { return device }
   }
 
   none
 }
 
-fn ascending(numbers: [Int]) -> List<Int> { Set.of(numbers).keys().sorted() }
+fn ascending(numbers: [Int]) -> List<Int> {
+  claim every number in numbers { result.has(number) }
+  claim every later in 0..result.size {
+    every earlier in 0..later { result[earlier] <= result[later] }
+  }
+
+  Set.of(numbers).keys().sorted()
+}
 
 // The item at its own level, whether or not it fits there, so that what it clashes with can be
 // named.

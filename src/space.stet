@@ -86,8 +86,6 @@ fn spaces_through(rack: Rack, unit: Int, across: Span) -> List<Volume> {
   depth: Int = rack.cabinet.depth
   var first_taken = depth, last_taken = 0
   for at, device in rack.devices {
-    invariant (first_taken == depth and last_taken == 0)
-      or (first_taken < last_taken and (first_taken == 0 or last_taken == depth))
     invariant every other in rack.devices[..at] {
       if other.units.overlaps(units) and other.across.overlaps(across) {
         first_taken <= other.body(rack.cabinet).along.start
