@@ -7,6 +7,11 @@ import ./wording { file_stem, units_text }
 
 pub data Refusal { problems: List<Problem> }
 
+// The line leaves out the level, or the offset of a device that's narrower than the rack.
+spec fn is_open(item: Item) -> Bool {
+  item.level is none or (item.offset is none and item.width < opening_width)
+}
+
 // The device has all that its line gave, and is starred if the line left its place open.
 spec fn is_as_listed(device: Device, item: Item) -> Bool {
   device.name == item.name
@@ -17,8 +22,7 @@ spec fn is_as_listed(device: Device, item: Item) -> Bool {
     and device.across.end - device.across.start == item.width
     and (item.level is none or item.level == device.units.start)
     and (item.offset is none or item.offset == device.across.start)
-    and device.is_place_chosen
-      == (item.level is none or (item.offset is none and item.width < opening_width))
+    and device.is_place_chosen == is_open(item)
 }
 
 spec fn has_listed_sockets(device: Device, item: Item) -> Bool {
@@ -197,7 +201,70 @@ fn at_given_level(item: Item) -> Device? { device_at(item, try item.level, item.
 
 // The place of each item whose line gives all of it, and none for the others.
 fn given_places(items: [Item]) -> List<Device?> {
+  claim result.size == items.size
+  claim every at, item in items {
+    if result[at] is some(device) {
+      is_as_listed(device, item) and not is_open(item)
+    } else {
+      is_open(item)
+    }
+  }
+
   items.map(item => if has_open_place(item) { none } else { at_given_level(item) })
+}
+
+// None of these places sticks out, and no two overlap.
+spec fn all_fit(cabinet: Cabinet, places: [Device?]) -> Bool {
+  every at, place in places {
+    if place is some(device) {
+      cabinet.holds(device.body(cabinet)) and not is_in_the_way(cabinet, places, at, device)
+    }
+  }
+}
+
+// Something other than the item at `own` has some of the space that this device would need.
+spec fn is_in_the_way(cabinet: Cabinet, places: [Device?], own: Int, device: Device) -> Bool {
+  any at, place in places {
+    at != own and place is some(other) and other.body(cabinet).overlaps(device.body(cabinet))
+  }
+}
+
+// The place of some item was left open, and there's no room for it among the others' places.
+spec fn is_one_crowded_out(listing: Listing, places: [Device?]) -> Bool {
+  any at, item in listing.items {
+    is_open(item) and is_crowded_out(listing.cabinet, places, at, item)
+  }
+}
+
+spec fn is_crowded_out(cabinet: Cabinet, places: [Device?], own: Int, item: Item) -> Bool {
+  every device: Device {
+    if is_as_listed(device, item) and cabinet.holds(device.body(cabinet)) {
+      is_in_the_way(cabinet, places, own, device)
+    }
+  }
+}
+
+// The first fit for the item at `own`, which has no place yet.
+fn fit_among(cabinet: Cabinet, places: [Device?], own: Int, item: Item) -> Device? {
+  proved require 0 <= own < places.size and places[own] is none
+  claim if result is some(device) {
+    is_as_listed(device, item)
+      and cabinet.holds(device.body(cabinet))
+      and not is_in_the_way(cabinet, places, own, device)
+  } else {
+    is_crowded_out(cabinet, places, own, item)
+  }
+
+  taken = places.filter_map(place => place?.body(cabinet))
+  prove every device: Device {
+    if is_as_listed(device, item)
+        and cabinet.holds(device.body(cabinet))
+        and not is_in_the_way(cabinet, places, own, device) {
+      has_room(cabinet, taken, item, device.units.start, device.across.start)
+    }
+  }
+
+  first_fit(cabinet, taken, item)
 }
 
 // Each item's place, or none if it has no level and finds no room. Those with less freedom go
@@ -205,16 +272,38 @@ fn given_places(items: [Item]) -> List<Device?> {
 fn choose_places(listing: Listing) -> List<Device?> {
   claim result.size == listing.items.size
   claim every at, item in listing.items {
-    if result[at] is some(device) { is_as_listed(device, item) }
+    if result[at] is some(device) { is_as_listed(device, item) } else { item.level is none }
   }
 
-  var places = given_places(listing.items)
-  for has_level in [true, false] {
-    for at, item in listing.items {
-      if not has_open_place(item) or (item.level is not none) != has_level { continue }
-      taken = places.filter_map(place => place?.body(listing.cabinet))
-      places[at] = first_fit(listing.cabinet, taken, item) else at_given_level(item)
+  claim if all_fit(listing.cabinet, given_places(listing.items))
+      and not is_one_crowded_out(listing, result) {
+    all_fit(listing.cabinet, result) and every place in result { place is not none }
+  }
+
+  Listing { cabinet, items, .. } = listing
+  var places = given_places(items)
+  spec did_fit = all_fit(cabinet, places)
+  order = items.sorted_indexes((a, b) => a.level is not none and b.level is none)
+  for turn, at in order {
+    invariant every index in 0..items.size {
+      if places[index] is some(device) { is_as_listed(device, items[index]) }
     }
+
+    invariant every later in turn..order.size {
+      is_open(items[order[later]]) == (places[order[later]] is none)
+    }
+
+    invariant every earlier in 0..turn {
+      places[order[earlier]] is not none or items[order[earlier]].level is none
+    }
+
+    invariant if did_fit and not is_one_crowded_out(listing, places) {
+      all_fit(cabinet, places) and every earlier in 0..turn { places[order[earlier]] is not none }
+    }
+
+    item = items[at]
+    if not has_open_place(item) { continue }
+    places[at] = fit_among(cabinet, places, at, item) else at_given_level(item)
   }
 
   places
@@ -224,10 +313,23 @@ data Arrangement { devices: List<Device>, left_over: List<Item> }
 
 fn arrange(listing: Listing) -> Arrangement {
   claim if result.left_over.is_empty() { are_the_items(result.devices, listing.items) }
+  claim if all_fit(listing.cabinet, choose_places(listing))
+      and every place in choose_places(listing) { place is not none } {
+    result.left_over.is_empty()
+      and rack.are_inside(listing.cabinet, result.devices)
+      and rack.are_apart(listing.cabinet, result.devices)
+  }
 
   var devices = List<Device>(), left_over = List<Item>()
-  for at, place in choose_places(listing) {
+  places = choose_places(listing)
+  for at, place in places {
     invariant if left_over.is_empty() { are_the_items(devices, listing.items[..at]) }
+    invariant if left_over.is_empty() {
+      every done in 0..at {
+        places[done] is some(device)
+          and devices[done].body(listing.cabinet) == device.body(listing.cabinet)
+      }
+    }
 
     item = listing.items[at]
     if place is some(device) {
@@ -270,9 +372,20 @@ fn clash_problem(cabinet: Cabinet, first: Device, second: Device) -> Problem {
   Problem { line: second.line, message: "{pair}: their widths overlap by {width} mm, and {depths}" }
 }
 
+// Every given position fits, and each device that was left open has room among the others.
+spec fn can_be_built(listing: Listing) -> Bool {
+  all_fit(listing.cabinet, given_places(listing.items))
+    and not is_one_crowded_out(listing, choose_places(listing))
+}
+
 // Fails with every problem that the rack has, in the order of the inventory's lines.
 pub fn build(listing: Listing) -> Rack {
   claim if succeeds { is_built_from(result, listing) }
+  claim if can_be_built(listing) { succeeds }
+  claim if every item in listing.items { not is_open(item) } {
+    succeeds == all_fit(listing.cabinet, given_places(listing.items))
+  }
+
   claim if fails refusal { not refusal.problems.is_empty() }
 
   cabinet = listing.cabinet
@@ -291,15 +404,32 @@ pub fn build(listing: Listing) -> Rack {
   fail Refusal { problems: problems.sorted_by(problem => problem.line) }
 }
 
+spec fn have_own_files(listings: [Listing]) -> Bool {
+  every later in 0..listings.size {
+    every earlier in 0..later {
+      file_stem(listings[earlier].cabinet.name) != file_stem(listings[later].cabinet.name)
+    }
+  }
+}
+
 // One rack's sheets must never be saved over another's.
 fn naming_problems(listings: [Listing]) -> List<Problem> {
+  claim result.is_empty() == have_own_files(listings)
+
   var first_lines = Map<Text, Int>(), problems = List<Problem>()
-  for listing in listings {
+  for at, listing in listings {
+    invariant every stem: Text {
+      first_lines.has(stem) == any done in listings[..at] { file_stem(done.cabinet.name) == stem }
+    }
+
     name = listing.cabinet.name
-    first_line = first_lines.get_or_insert(file_stem(name), listing.line)
-    if first_line == listing.line { continue }
-    message = "rack '{name}' would have the same file names as the rack on line {first_line}"
-    problems.push(Problem { line: listing.line, message })
+    stem = file_stem(name)
+    if first_lines.get(stem) is some(first_line) {
+      message = "rack '{name}' would have the same file names as the rack on line {first_line}"
+      problems.push(Problem { line: listing.line, message })
+    } else {
+      first_lines[stem] = listing.line
+    }
   }
 
   problems
@@ -314,6 +444,12 @@ pub fn racks_in(text: Str) -> List<Rack> {
       and every at, listing in listings { is_built_from(result[at], listing) }
   }
 
+  claim if inventory.parse(text) returns listings
+      and not listings.is_empty()
+      and every listing in listings { can_be_built(listing) } {
+    succeeds == have_own_files(listings)
+  }
+
   listings = inventory.parse(text) catch problem { fail Refusal { problems: [problem] } }
   if listings.is_empty() {
     fail Refusal { problems: [Problem { line: 1, message: "the inventory has no rack" }] }
@@ -323,6 +459,10 @@ pub fn racks_in(text: Str) -> List<Rack> {
   for at, listing in listings {
     invariant if problems.is_empty() {
       racks.size == at and every done in 0..at { is_built_from(racks[done], listings[done]) }
+    }
+
+    invariant if every each in listings { can_be_built(each) } {
+      problems.is_empty() == have_own_files(listings)
     }
 
     racks.push(build(listing)) catch refusal { problems.extend(refusal.problems) }

@@ -72,11 +72,11 @@ pub fn find_clashes(cabinet: Cabinet, devices: [Device]) -> List<Clash> {
   clashes
 }
 
-spec fn are_inside(cabinet: Cabinet, devices: [Device]) -> Bool {
+pub spec fn are_inside(cabinet: Cabinet, devices: [Device]) -> Bool {
   every device in devices { cabinet.holds(device.body(cabinet)) }
 }
 
-spec fn are_apart(cabinet: Cabinet, devices: [Device]) -> Bool {
+pub spec fn are_apart(cabinet: Cabinet, devices: [Device]) -> Bool {
   every second in 0..devices.size {
     every first in 0..second {
       not devices[first].body(cabinet).overlaps(devices[second].body(cabinet))
