@@ -2,7 +2,7 @@
 import ./geometry { Span, Volume, opening_width }
 import ./inventory { Item, Listing, Problem }
 import ./panel { Panels }
-import ./rack { Cabinet, Device, Rack }
+import ./rack { Cabinet, Device, DoesNotFit, Rack }
 import ./wording { file_stem, units_text }
 
 pub data Refusal { problems: List<Problem> }
@@ -309,10 +309,31 @@ fn choose_places(listing: Listing) -> List<Device?> {
   places
 }
 
+spec fn is_placed_as(device: Device, place: Device?) -> Bool {
+  place is some(other) and device == Device { ..other, panels: device.panels }
+}
+
+// Every two of these places are among the devices, in the same order.
+spec fn keeps_pairs(devices: [Device], places: [Device?]) -> Bool {
+  every second in 0..places.size {
+    every first in 0..second {
+      if places[first] is not none and places[second] is not none {
+        any later in 0..devices.size {
+          any earlier in 0..later {
+            is_placed_as(devices[earlier], places[first])
+              and is_placed_as(devices[later], places[second])
+          }
+        }
+      }
+    }
+  }
+}
+
 data Arrangement { devices: List<Device>, left_over: List<Item> }
 
 fn arrange(listing: Listing) -> Arrangement {
   claim if result.left_over.is_empty() { are_the_items(result.devices, listing.items) }
+  claim keeps_pairs(result.devices, choose_places(listing))
   claim if all_fit(listing.cabinet, choose_places(listing))
       and every place in choose_places(listing) { place is not none } {
     result.left_over.is_empty()
@@ -323,6 +344,11 @@ fn arrange(listing: Listing) -> Arrangement {
   var devices = List<Device>(), left_over = List<Item>()
   places = choose_places(listing)
   for at, place in places {
+    invariant keeps_pairs(devices, places[..at])
+    invariant every done in places[..at] {
+      done is none or any device in devices { is_placed_as(device, done) }
+    }
+
     invariant if left_over.is_empty() { are_the_items(devices, listing.items[..at]) }
     invariant if left_over.is_empty() {
       every done in 0..at {
@@ -359,7 +385,47 @@ fn sticking_out_problem(cabinet: Cabinet, device: Device) -> Problem {
   Problem { line: device.line, message }
 }
 
+spec fn names_both(problem: Problem, first: Device, second: Device) -> Bool {
+  problem.line == second.line
+    and problem.message.contains(first.name)
+    and problem.message.contains(second.name)
+}
+
+spec fn names_every_clash(problems: [Problem], cabinet: Cabinet, places: [Device?]) -> Bool {
+  every second in 0..places.size {
+    every first in 0..second {
+      if places[first] is some(a)
+          and places[second] is some(b)
+          and a.body(cabinet).overlaps(b.body(cabinet)) {
+        any problem in problems { names_both(problem, a, b) }
+      }
+    }
+  }
+}
+
+spec fn names_clashes_of(problems: [Problem], cabinet: Cabinet, devices: [Device]) -> Bool {
+  every second in 0..devices.size {
+    every first in 0..second {
+      if devices[first].body(cabinet).overlaps(devices[second].body(cabinet)) {
+        any problem in problems { names_both(problem, devices[first], devices[second]) }
+      }
+    }
+  }
+}
+
+proof fn clashes_are_named(
+  problems: [Problem],
+  cabinet: Cabinet,
+  devices: [Device],
+  places: [Device?],
+) {
+  require keeps_pairs(devices, places), names_clashes_of(problems, cabinet, devices)
+  claim names_every_clash(problems, cabinet, places)
+}
+
 fn clash_problem(cabinet: Cabinet, first: Device, second: Device) -> Problem {
+  claim names_both(result, first, second)
+
   units = units_text(first.units.shared_with(second.units))
   width = first.across.shared_with(second.across).length()
   depths = if first.side == second.side {
@@ -370,6 +436,19 @@ fn clash_problem(cabinet: Cabinet, first: Device, second: Device) -> Problem {
 
   pair = "'{second.name}' clashes with '{first.name}' (line {first.line}) at {units}"
   Problem { line: second.line, message: "{pair}: their widths overlap by {width} mm, and {depths}" }
+}
+
+fn misfit_problems(cabinet: Cabinet, devices: [Device], misfit: DoesNotFit) -> List<Problem> {
+  proved require rack.are_the_clashes(misfit.clashes, cabinet, devices)
+  claim result.size == misfit.sticking_out.size + misfit.clashes.size
+  claim names_clashes_of(result, cabinet, devices)
+
+  var problems = misfit.sticking_out.map(device => sticking_out_problem(cabinet, device))
+  for clash in misfit.clashes {
+    problems.push(clash_problem(cabinet, devices[clash.first], devices[clash.second]))
+  }
+
+  problems
 }
 
 // Every given position fits, and each device that was left open has room among the others.
@@ -387,6 +466,9 @@ pub fn build(listing: Listing) -> Rack {
   }
 
   claim if fails refusal { not refusal.problems.is_empty() }
+  claim if fails refusal {
+    names_every_clash(refusal.problems, listing.cabinet, choose_places(listing))
+  }
 
   cabinet = listing.cabinet
   Arrangement { devices, left_over } = arrange(listing)
@@ -395,10 +477,11 @@ pub fn build(listing: Listing) -> Rack {
     rack = Rack(cabinet, devices)
     if problems.is_empty() { return rack }
   } catch misfit {
-    for device in misfit.sticking_out { problems.push(sticking_out_problem(cabinet, device)) }
-    for clash in misfit.clashes {
-      problems.push(clash_problem(cabinet, devices[clash.first], devices[clash.second]))
-    }
+    problems.extend(misfit_problems(cabinet, devices, misfit))
+  }
+
+  prove names_every_clash(problems, cabinet, choose_places(listing)) by {
+    clashes_are_named(problems, cabinet, devices, choose_places(listing))
   }
 
   fail Refusal { problems: problems.sorted_by(problem => problem.line) }
@@ -450,6 +533,14 @@ pub fn racks_in(text: Str) -> List<Rack> {
     succeeds == have_own_files(listings)
   }
 
+  claim if fails refusal and inventory.parse(text) returns listings {
+    every listing in listings {
+      if build(listing) fails own {
+        every problem in own.problems { refusal.problems.has(problem) }
+      }
+    }
+  }
+
   listings = inventory.parse(text) catch problem { fail Refusal { problems: [problem] } }
   if listings.is_empty() {
     fail Refusal { problems: [Problem { line: 1, message: "the inventory has no rack" }] }
@@ -457,6 +548,12 @@ pub fn racks_in(text: Str) -> List<Rack> {
 
   var racks = List<Rack>(), problems = naming_problems(listings)
   for at, listing in listings {
+    invariant every done in listings[..at] {
+      if build(done) fails own {
+        every problem in own.problems { problems.has(problem) }
+      }
+    }
+
     invariant if problems.is_empty() {
       racks.size == at and every done in 0..at { is_built_from(racks[done], listings[done]) }
     }

@@ -89,11 +89,20 @@ pub type Rack { pub readonly cabinet: Cabinet, pub readonly devices: List<Device
   claim are_inside(@cabinet, @devices)
   claim are_apart(@cabinet, @devices)
 
+pub spec fn are_the_clashes(clashes: [Clash], cabinet: Cabinet, devices: [Device]) -> Bool {
+  every second in 0..devices.size {
+    every first in 0..second {
+      is_clash(cabinet, devices[first], devices[second]) == clashes.has(Clash { first, second })
+    }
+  }
+}
+
 pub data DoesNotFit { sticking_out: List<Device>, clashes: List<Clash> }
 
 pub fn Rack.new(cabinet: Cabinet, devices: [Device]) -> Rack {
   claim succeeds == (are_inside(cabinet, devices) and are_apart(cabinet, devices))
   claim if succeeds { result.cabinet == cabinet and result.devices == devices }
+  claim if fails misfit { are_the_clashes(misfit.clashes, cabinet, devices) }
   claim if fails misfit {
     not misfit.sticking_out.is_empty() or not misfit.clashes.is_empty()
   }
