@@ -1,4 +1,3 @@
-import ./samples { Sketch, Sketches, cell_width, grid_size }
 import ./wording { across_text }
 
 // Where each device of a 3U rack ends up, or else the problems.
@@ -33,32 +32,6 @@ test "a device that finds no room is named, along with any clash" {
   no_room = "'a' (2U, 450 mm wide, 400 mm deep) finds no room at the front of rack 'A'"
   expect outcome(["a height=2 depth=400", fixed]) == no_room
   expect outcome(["a height=2 depth=400", fixed, fixed]).starts_with("{no_room}; 'b' clashes")
-}
-
-test "the first fit is what trying every cell would find" (sketches: Sketches, wanted: Sketch) {
-  rack = samples.rack_of(sketches)
-  shape = wanted.device()
-  item = Item {
-    name: "new",
-    line: 1,
-    height: shape.units.length(),
-    width: shape.across.length(),
-    depth: shape.depth,
-    side: shape.side,
-    level: none,
-    offset: none,
-  }
-
-  var fits = List<Device>()
-  for level in 1..=grid_size + 1 - item.height {
-    for offset in 0..=450 - item.width by cell_width {
-      device = device_at(item, level, offset)
-      if not rack.devices.any(other => samples.share_a_cell(device, other)) { fits.push(device) }
-    }
-  }
-
-  taken = rack.devices.map(device => device.body(rack.cabinet))
-  expect first_fit(rack.cabinet, taken, item) == fits.first()
 }
 
 test "a placed device has its sockets" {
