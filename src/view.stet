@@ -51,6 +51,12 @@ fn distance(cabinet: Cabinet, volume: Volume, from: Viewpoint) -> Int {
 
 // The parts of `patch` that are above, below, left and right of `cover`.
 fn without(patch: Patch, cover: Patch) -> List<Patch> {
+  claim every x: Int {
+    every unit: Int {
+      shows(result, x, unit) == (patch.has(x, unit) and not cover.has(x, unit))
+    }
+  }
+
   if not patch.overlaps(cover) { return [patch] }
 
   Patch { run, units } = patch
@@ -92,18 +98,143 @@ pub data Sighting {
   visible: List<Patch>,  // What they leave of it.
 }
 
+// The device's own units, and its own width or depth, measured from the viewer's left.
+spec fn is_outline(patch: Patch, cabinet: Cabinet, device: Device, from: Viewpoint) -> Bool {
+  Span { start, end } = patch.run
+  patch.units == device.units and match from {
+    :front => start == device.across.start and end == device.across.end
+    :rear =>
+      opening_width - start == device.across.end and opening_width - end == device.across.start
+    :side => end - start == device.depth
+      and if device.side is :front { start == 0 } else { end == cabinet.depth }
+  }
+}
+
+// The millimetres between the viewer's edge of the rack and the device.
+spec fn how_far(cabinet: Cabinet, device: Device, from: Viewpoint) -> Int {
+  match (from, device.side) {
+    (:front, :front) | (:rear, :rear) => 0
+    (:front, :rear) | (:rear, :front) => cabinet.depth - device.depth
+    (:side, _) => opening_width - device.across.end
+  }
+}
+
+// Nothing that's nearer to the viewer is at this spot.
+spec fn is_unobstructed(
+  sightings: [Sighting],
+  cabinet: Cabinet,
+  from: Viewpoint,
+  device: Device,
+  x: Int,
+  unit: Int,
+) -> Bool {
+  every other in sightings {
+    if other.outline.has(x, unit) {
+      how_far(cabinet, device, from) <= how_far(cabinet, other.device, from)
+    }
+  }
+}
+
+spec fn shows(parts: [Patch], x: Int, unit: Int) -> Bool {
+  any part in parts { part.has(x, unit) }
+}
+
+fn uncovered(outline: Patch, covers: [Patch]) -> List<Patch> {
+  claim every x: Int {
+    every unit: Int {
+      shows(result, x, unit) == (outline.has(x, unit) and not shows(covers, x, unit))
+    }
+  }
+
+  var visible: List<Patch> = [outline]
+  for cover in covers { visible = visible.flat_map(part => without(part, cover)) }
+
+  visible
+}
+
 // Every device, hidden or not, with the furthest first. That's the order to paint them in.
 pub fn look(rack: Rack, from: Viewpoint) -> List<Sighting> {
+  claim result.size == rack.devices.size
+  claim every device in rack.devices {
+    any seen in result { seen.device == device }
+  }
+
+  claim every seen in result { is_outline(seen.outline, rack.cabinet, seen.device, from) }
+  claim every seen in result {
+    seen.is_ghost == (how_far(rack.cabinet, seen.device, from) > 150)
+  }
+
+  claim every at in 1..result.size {
+    how_far(rack.cabinet, result[at - 1].device, from)
+      >= how_far(rack.cabinet, result[at].device, from)
+  }
+
+  // A spot of a device is visible exactly if nothing is in front of it.
+  claim every seen in result {
+    every x: Int {
+      every unit: Int {
+        shows(seen.visible, x, unit)
+          == (seen.outline.has(x, unit)
+            and is_unobstructed(result, rack.cabinet, from, seen.device, x, unit))
+      }
+    }
+  }
+
   cabinet = rack.cabinet
   distances = rack.devices.map(device => distance(cabinet, device.body(cabinet), from))
+  prove every at, device in rack.devices { distances[at] == how_far(cabinet, device, from) }
+  order = distances.sorted_indexes((a, b) => a < b)
   var sightings = List<Sighting>()
-  for at in distances.sorted_indexes((a, b) => a < b) {
+  for turn, at in order {
+    invariant sightings.size == turn
+    invariant every done, seen in sightings {
+      seen.device == rack.devices[order[done]]
+        and is_outline(seen.outline, cabinet, seen.device, from)
+        and seen.is_ghost == (how_far(cabinet, seen.device, from) > 150)
+    }
+
+    invariant every done, seen in sightings {
+      every x: Int {
+        every unit: Int {
+          shows(seen.visible, x, unit)
+            == (seen.outline.has(x, unit)
+              and every nearer in 0..done { not sightings[nearer].outline.has(x, unit) })
+        }
+      }
+    }
+
     device = rack.devices[at]
     outline = project(device.body(cabinet), from)
     covers = sightings.map(nearer => nearer.outline).filter(cover => cover.overlaps(outline))
-    var visible: List<Patch> = [outline]
-    for cover in covers { visible = visible.flat_map(part => without(part, cover)) }
+    visible = uncovered(outline, covers)
+    prove every x: Int {
+      every unit: Int {
+        if outline.has(x, unit) {
+          shows(covers, x, unit) == any nearer in sightings { nearer.outline.has(x, unit) }
+        }
+      }
+    }
+
     sightings.push(Sighting { device, outline, is_ghost: distances[at] > reach, covers, visible })
+  }
+
+  prove every later, seen in sightings {
+    every earlier in 0..later {
+      how_far(cabinet, sightings[earlier].device, from) <= how_far(cabinet, seen.device, from)
+        and if sightings[earlier].outline.overlaps(seen.outline) {
+          how_far(cabinet, sightings[earlier].device, from) < how_far(cabinet, seen.device, from)
+        }
+    }
+  }
+
+  prove every seen in sightings {
+    every x: Int {
+      every unit: Int {
+        shows(seen.visible, x, unit)
+          == (seen.outline.has(x, unit)
+            and is_unobstructed(sightings, rack.cabinet, from, seen.device, x, unit))
+      }
+    }
   }
 
   sightings.reverse()
