@@ -8,6 +8,12 @@ import ./rack { Rack }
 import ./report
 import ./sheets
 
+// Nothing is saved unless the whole inventory was accepted, and no file is changed in any other
+// way.
+claim before io.save(_, _, _) { placement.racks_in returned _ }
+claim before io.make_folders(_, _) { placement.racks_in returned _ }
+claim never uses files except [files.read, io.save, io.make_folders]
+
 // Draws front, rear and side views of equipment racks, down to each socket.
 type Command =
   | check(inventory: cli.File)              // name any clashes, or list the free spaces
@@ -51,9 +57,6 @@ fn save_sheets(racks: [Rack], folder: Path, paper: Paper) {
 }
 
 fn run(command: Command) {
-  // Nothing is saved unless the whole inventory was accepted.
-  claim before io.save(_, _, _) { placement.racks_in returned _ }
-
   match command {
     :check(inventory) => {
       reports = read_racks(inventory.path()).map(rack => report.text(rack))
