@@ -1,0 +1,193 @@
+// Measures the sheets as a reader would, by the frame and the numbers that are printed on them, and
+// compares that with the inventory.
+import ./drawing { Label, Point, Rect, Style }
+import ./page { Paper }
+import ./placement
+import ./plans { Entry, Plan, Wishes }
+import ./sheets { Sheet }
+import ./view { Viewpoint }
+
+fn sheets_of(plan: Plan, paper: Paper) -> List<Sheet> {
+  sheets.draw(placement.racks_in(plan.text())[0], paper)
+}
+
+fn is_near(a: F64, b: F64, tolerance: F64 = 0.001) -> Bool { (a - b).abs() <= tolerance }
+
+fn has_point(rect: Rect, point: Point) -> Bool {
+  rect.x <= point.x <= rect.x + rect.width and rect.y <= point.y <= rect.y + rect.height
+}
+
+// One sheet, with the opening between the rack's posts.
+data Page {
+  plan: read Plan,
+  from: Viewpoint,
+  opening: Rect,
+  boxes: List<(Rect, Style)>,
+  labels: List<Label>,
+}
+
+fn page_of(plan: Plan, sheet: Sheet) -> Page {
+  marks = sheet.drawing.marks
+  boxes = marks.filter_map(mark => if mark is :box(rect, style) { (rect, style) } else { none })
+  (opening, _) = boxes.first_where(((_, style)) => style.fill == "#ffffff") else panic("no rack")
+  labels = marks.filter_map(mark => if mark is :label(label) { label } else { none })
+  Page { plan, from: sheet.from, opening, boxes, labels }
+}
+
+fn Page.unit_height(self) -> F64 { @opening.height / F64(@plan.height) }
+
+fn Page.scale(self) -> F64 {
+  @opening.width / F64(if @from is :side { @plan.depth } else { 450 })
+}
+
+fn Page.floor_of(self, unit: Int) -> F64 { @opening.bottom() - F64(unit - 1) * @unit_height() }
+
+fn Page.outline(self, entry: Entry) -> Rect {
+  (start, end) = @plan.run(entry, @from)
+  Rect {
+    x: @opening.x + F64(start) * @scale(),
+    y: @floor_of(entry.high),
+    width: F64(end - start) * @scale(),
+    height: F64(entry.high - entry.low) * @unit_height(),
+  }
+}
+
+// The rest of the tests measure by the opening, so its own labels have to agree with that.
+fn expect_true_frame(page: Page) {
+  opening = page.opening
+  for unit in 1..=page.plan.height {
+    middle = page.floor_of(unit) - page.unit_height() / 2.0
+    on_posts = page.labels.filter(
+      label => is_near(label.at.y, middle)
+        and (opening.x - 6.0 < label.at.x < opening.x
+          or opening.right() < label.at.x < opening.right() + 6.0)
+    )
+    expect on_posts.map(label => label.text) == ["{unit}", "{unit}"]
+
+    center = Point { x: opening.center().x, y: middle }
+    is_tinted =
+      page.boxes.any(((rect, style)) => style.fill == "#eef7ea" and has_point(rect, center))
+    expect is_tinted == not page.plan.entries.any(entry => entry.low <= unit < entry.high)
+  }
+
+  captions = page.labels
+    .filter(label => opening.y - 4.5 < label.at.y < opening.y and label.at.x <= opening.right())
+    .sorted_by(label => label.at.x)
+  expect captions.map(label => label.text).join(" ") == match page.from {
+    :front => "LEFT RIGHT"
+    :rear => "RIGHT LEFT"
+    :side => "FRONT REAR"
+  }
+
+  if page.from is not :side {
+    expect is_near(page.scale(), page.unit_height() / 44.45)
+    return
+  }
+
+  ruler = page.labels.filter(
+    label => opening.bottom() < label.at.y < opening.bottom() + 4.5
+      and label.at.x < opening.right() + 1.0
+  )
+  expect ruler.size >= 2
+  for label in ruler {
+    depth = label.text.to_float() else panic("not a depth: {label.text}")
+    expect is_near(label.at.x, opening.x + depth * page.scale())
+  }
+}
+
+// Whether this box is at the device's outline, in the colour of its side, and dashed if it's far
+// in. A box is drawn 0.15 mm inside its outline, so that neighbours don't share a line.
+fn Page.is_box_of(self, entry: Entry, rect: Rect, style: Style) -> Bool {
+  outline = @outline(entry)
+  margins = [
+    rect.x - outline.x,
+    rect.y - outline.y,
+    outline.right() - rect.right(),
+    outline.bottom() - rect.bottom(),
+  ]
+  is_ghost = @plan.distance(entry, @from) > 150
+  fills = if entry.side is :front { ["#cddcf0", "#f1f5fb"] } else { ["#f3ddb9", "#fdf7ec"] }
+  margins.all(margin => 0.0 <= margin <= 0.151)
+    and style.fill == fills[Int(is_ghost)]
+    and style.is_dashed == is_ghost
+}
+
+fn expect_true_boxes(page: Page) {
+  Page { plan, from, .. } = page
+  boxes = page.boxes.filter(
+    ((rect, style)) => style.corner == 0.5 and has_point(page.opening, rect.center())
+  )
+
+  // The side view paints over a hidden device, and the others leave it out.
+  drawn = plan.entries.filter(entry => from is :side or plan.is_in_sight(entry, from))
+  expect boxes.size == drawn.size
+
+  // Devices that look just alike get their boxes in order, with the furthest first.
+  var painted = List<Int>()
+  furthest_first = drawn.sorted_by(entry => -plan.distance(entry, from))
+  for at, entry in furthest_first {
+    own = List
+        .filled_by(boxes.size, index => index)
+        .first_where(
+          index => not painted.has(index) and page.is_box_of(entry, boxes[index].0, boxes[index].1)
+        )
+      else panic("{entry.name} has no box of its own in the {from.name} view")
+    for further in 0..at {
+      if plan.line_up(entry, furthest_first[further], from) { expect painted[further] < own }
+    }
+
+    painted.push(own)
+  }
+}
+
+// A name is on its own device, where that's in sight. In the side view it may be just behind it.
+fn expect_true_names(page: Page) {
+  Page { plan, from, .. } = page
+  for entry in plan.entries {
+    names =
+      page.labels.filter(label => label.text == entry.name and has_point(page.opening, label.at))
+    if not plan.is_in_sight(entry, from) { expect names.is_empty() }
+    is_uncovered = plan.entries.count(other => plan.line_up(entry, other, from)) == 1
+    if is_uncovered and page.outline(entry).width > 10.0 { expect names.size == 1 }
+    for name in names {
+      outline = page.outline(entry)
+      met = page.device_at(name.at)
+      expect outline.y < name.at.y < outline.bottom()
+      expect met == entry.name or (from is :side and met is none)
+    }
+  }
+}
+
+// The name of the device that someone would see at this point of the opening.
+fn Page.device_at(self, point: Point) -> Text? {
+  unit = 1 + ((@opening.bottom() - point.y) / @unit_height()).floor().to_int_clamped(-1, 9999)
+  x = ((point.x - @opening.x) / @scale()).floor().to_int_clamped(-1, 9999)
+  @plan.first_met(@from, unit, x)?.name
+}
+
+fn expect_true_sheets(plan: Plan, paper: Paper) {
+  drawn = sheets_of(plan, paper)
+  expect Viewpoint.all.all(from => drawn.any(sheet => sheet.file_name == "a-{from.name}.svg"))
+  for sheet in drawn {
+    expect sheet.file_name.starts_with("a-{sheet.from.name}")
+    page = page_of(plan, sheet)
+    expect page.labels.any(
+      label => label.text == sheet.from.name.upper_ascii() and label.size == 9.0
+    )
+    expect_true_frame(page)
+    expect_true_boxes(page)
+    expect_true_names(page)
+  }
+}
+
+test "each device of a busy rack is drawn at its own units, width and depth in every view" {
+  expect_true_sheets(Plan { ..plans.busy(), height: each(7, 42, 100) }, each(Paper.all))
+}
+
+test "each device is drawn at its own units, width and depth in every view" (
+  wishes: Wishes,
+  paper: Paper,
+) {
+  set_time_limit(120s)
+  expect_true_sheets(plans.plan_of(wishes), paper)
+}
