@@ -1,9 +1,10 @@
 // Measures the sheets as a reader would, by the frame and the numbers that are printed on them, and
 // compares that with the inventory.
-import ./drawing { Label, Point, Rect, Style }
+import ./drawing { Label, Mark, Point, Rect, Style }
 import ./page { Paper }
 import ./placement
-import ./plans { Entry, Plan, Wishes }
+import ./plans { Entry, Plan, Port, Wishes }
+import ./rack { Side }
 import ./sheets { Sheet }
 import ./view { Viewpoint }
 
@@ -190,4 +191,124 @@ test "each device is drawn at its own units, width and depth in every view" (
 ) {
   set_time_limit(120s)
   expect_true_sheets(plans.plan_of(wishes), paper)
+}
+
+// A socket's number, and the symbol that's drawn just before it.
+data Numbered { owner: Text, label: Label, symbol: Rect, tint: Text }
+
+fn numbered_in(marks: [Mark]) -> List<Numbered> {
+  var found = List<Numbered>()
+  for at, mark in marks {
+    :label(label) = mark else continue
+    (owner, _) = (label.tooltip else continue).cut(':')
+    (symbol, style) = match marks[at - 1] {
+      :box(rect, style) => (rect, style)
+      :polygon(points, style) => (around(points), style)
+      else => panic("{label.text} isn't in a socket")
+    }
+
+    found.push(Numbered { owner, label, symbol, tint: style.fill })
+  }
+
+  found
+}
+
+fn around(points: [Point]) -> Rect {
+  var rect = Rect { x: points[0].x, y: points[0].y, width: 0.0, height: 0.0 }
+  for point in points {
+    rect = rect.joined_with(Rect { x: point.x, y: point.y, width: 0.0, height: 0.0 })
+  }
+
+  rect
+}
+
+fn corners(rect: Rect) -> List<Point> {
+  [rect.at(0.01, 0.01), rect.at(0.99, 0.01), rect.at(0.01, 0.99), rect.at(0.99, 0.99)]
+}
+
+// Each number is in a socket of its listed kind, and they're in their listed rows and columns.
+fn expect_true_panel(sockets: [Numbered], ports: [Port]) {
+  listed = sockets.map(
+    socket => ports.first_where(port => "{port.number}" == socket.label.text)
+      else panic("{socket.owner} has no socket {socket.label.text} at this end")
+  )
+  for at, socket in sockets {
+    expect has_point(socket.symbol, socket.label.at) and socket.tint == listed[at].kind.tint
+    for other in 0..at {
+      (a, b) = (listed[other], listed[at])
+      (first, second) = if (a.row, a.column) < (b.row, b.column) {
+        (other, at)
+      } else {
+        (at, other)
+      }
+
+      expect a.number != b.number
+      if a.row == b.row {
+        expect sockets[first].symbol.right() < sockets[second].symbol.x
+      } else {
+        expect sockets[first].symbol.bottom() < sockets[second].symbol.y
+      }
+    }
+  }
+}
+
+fn expect_true_sockets(page: Page, sockets: [Numbered], end: Side) {
+  details = page.boxes.filter(((_, style)) => style.stroke == "#b4321e")
+  var seen = 0
+  for entry in page.plan.entries {
+    own = sockets.filter(socket => socket.owner == entry.name)
+    in_rack = own.filter(socket => has_point(page.opening, socket.label.at))
+    expect_true_panel(in_rack, entry.ports(end))
+    for socket in in_rack {
+      expect corners(socket.symbol).all(corner => page.device_at(corner) == entry.name)
+    }
+
+    seen += in_rack.size
+    for (box, _) in details {
+      in_box = own.filter(socket => corners(socket.symbol).all(corner => has_point(box, corner)))
+      if in_box.is_empty() { continue }
+      expect_true_panel(in_box, entry.ports(end))
+      title = page.labels.filter(label => has_point(box, label.at) and label.tooltip is none)
+      expect title.any(label => label.text == entry.name)
+      expect title.any(label => label.text.starts_with("U{entry.low}"))
+      seen += in_box.size
+    }
+  }
+
+  expect seen == sockets.size
+}
+
+// The side view has ranges such as 1-24, at the end of the device that has those sockets.
+fn expect_true_ranges(page: Page) {
+  for label in page.labels {
+    is_range = label.text.get(0) is some(byte) and byte.is_digit()
+    if not is_range or not has_point(page.opening, label.at) { continue }
+    entry = page.plan.entries.first_where(entry => page.device_at(label.at) == entry.name)
+      else panic("{label.text} is on no device")
+    outline = page.outline(entry)
+    end: Side = if label.at.x < outline.center().x { :front } else { :rear }
+    ports = entry.ports(end)
+    (first, last) = (ports[0].number, ports[ports.size - 1].number)
+    expect label.text == if first == last { "{first}" } else { "{first}-{last}" }
+  }
+}
+
+fn expect_sockets_in_place(plan: Plan, paper: Paper) {
+  for sheet in sheets_of(plan, paper) {
+    page = page_of(plan, sheet)
+    match sheet.from {
+      :front => expect_true_sockets(page, numbered_in(sheet.drawing.marks), :front)
+      :rear => expect_true_sockets(page, numbered_in(sheet.drawing.marks), :rear)
+      :side => expect_true_ranges(page)
+    }
+  }
+}
+
+test "each socket of a busy rack has its number, in its listed place" {
+  expect_sockets_in_place(Plan { ..plans.busy(), height: each(7, 42, 100) }, each(Paper.all))
+}
+
+test "each socket has its number, in its listed place" (wishes: Wishes, paper: Paper) {
+  set_time_limit(120s)
+  expect_sockets_in_place(plans.plan_of(wishes), paper)
 }

@@ -148,6 +148,32 @@ pub fn Plan.is_in_sight(self, entry: Entry, from: Viewpoint) -> Bool {
   false
 }
 
+pub data Port { number: Int, kind: Kind, row: Int, column: Int }
+
+// Numbers the cells of the grid that the rows make, one at a time.
+fn ports_of(rows: Rows, order: Order, first: Int) -> List<Port> {
+  grid = rows.map(row => row.flat_map(((kind, count)) => List.filled(count, kind)))
+  width = grid.map(kinds => kinds.size).max() else 0
+  var ports = List<Port>()
+  for cell in 0..grid.size * width {
+    (row, column) = match order {
+      :rows => (cell / width, cell % width)
+      :columns => (cell % grid.size, cell / grid.size)
+    }
+
+    kind = grid[row].get(column) else continue
+    ports.push(Port { number: first + ports.size, kind, row, column })
+  }
+
+  ports
+}
+
+// The sockets at that end of the rack.
+pub fn Entry.ports(self, end: Side) -> List<Port> {
+  face = ports_of(@face, @order, 1)
+  if end == @side { face } else { ports_of(@back, @order, face.size + 1) }
+}
+
 // Every kind of neighbour at once: side by side, back to back, partly hidden and wholly hidden.
 pub fn busy() -> Plan {
   ports: Rows = [[(:rj45, 4), (:sfp, 1)], [(:rj45, 2)]]

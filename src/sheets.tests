@@ -2,6 +2,7 @@ import ./drawing { Label, Mark }
 import ./lettering
 import ./panel { Group, Kind, Order, Panels, Row }
 import ./placement
+import ./plans { Wishes }
 import ./rack { Device }
 import ./samples { Sketch }
 
@@ -165,6 +166,14 @@ test "every socket is numbered where it can be read" (
 
   cabinet = Cabinet { ..samples.cabinet(), height: if is_tall { 48 } else { 6 } }
   expect_every_socket_numbered(Rack(cabinet, devices), paper)
+}
+
+test "every socket is numbered where it can be read, at any width or height" (
+  wishes: Wishes,
+  paper: Paper,
+) {
+  set_time_limit(120s)
+  expect_every_socket_numbered(placement.racks_in(plans.plan_of(wishes).text())[0], paper)
 }
 
 test "a panel that's too wide or too tall for one box is cut into parts" {
