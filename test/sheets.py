@@ -1,6 +1,6 @@
 #!/usr/bin/env python3
 """Draws the example and some very large inventories with the built program, $PROGRAM, and reads
-the SVG files back to check that every socket has its number."""
+the SVG files back to check that every socket has its number and every device has its box."""
 import os
 import subprocess
 import xml.etree.ElementTree as xml
@@ -37,18 +37,56 @@ def printed_sockets(path):
             yield tooltip.text.rpartition(": ")[0], view, int(tooltip.tail)
 
 
-def check(name, inventory, paper):
+def bounds(rect, margin=0):
+    x, y, width, height = (float(rect.get(key)) for key in ["x", "y", "width", "height"])
+    return x - margin, y - margin, width + 2 * margin, height + 2 * margin
+
+
+def draw(name, inventory, paper):
     Path("inventory.txt").write_text(inventory, encoding="utf-8")
     command = [os.environ["PROGRAM"], "draw", "inventory.txt", "--out", name, "--paper", paper]
     subprocess.run(command, check=True, stdout=subprocess.DEVNULL)
+
+
+def check(name, inventory, paper):
+    draw(name, inventory, paper)
     printed = {socket for path in Path(name).iterdir() for socket in printed_sockets(path)}
     differences = printed ^ listed_sockets(inventory)
     assert printed and not differences, f"{name}: {sorted(differences)[:10]}"
 
 
+def check_boxes(paper):
+    """Measures each device's box by the opening between the posts, in units and millimetres."""
+    inventory = """rack B height=10 depth=800
+        device a at=2 height=3 depth=640
+        device b at=7 height=1 depth=200 width=third align=40
+        device c at=7 height=2 depth=120 width=half align=right side=rear"""
+    # Each box is its lowest unit, its height, how far it is from the left, and its length.
+    expected = {
+        "front": [(2, 3, 0, 450), (7, 1, 40, 150), (7, 2, 225, 225)],
+        "rear": [(2, 3, 0, 450), (7, 1, 260, 150), (7, 2, 0, 225)],
+        "side": [(2, 3, 0, 640), (7, 1, 0, 200), (7, 2, 680, 120)],
+    }
+    draw(f"boxes-{paper}", inventory, paper)
+    for view, boxes in expected.items():
+        rects = list(xml.parse(f"boxes-{paper}/b-{view}.svg").getroot().iter(SVG + "rect"))[1:]
+        x, y, width, height = bounds(next(rect for rect in rects if rect.get("fill") == "#ffffff"))
+        unit, scale = height / 10, width / (800 if view == "side" else 450)
+        measured = []
+        for rect in rects:
+            if rect.get("rx") == "0.5" and float(rect.get("y")) < y + height:
+                left, top, length, tall = bounds(rect, margin=0.15)
+                lowest = 1 + (y + height - top - tall) / unit
+                sizes = (lowest, tall / unit, (left - x) / scale, length / scale)
+                assert all(abs(size - round(size)) < 0.2 for size in sizes), f"{view}: {sizes}"
+                measured.append(tuple(round(size) for size in sizes))
+        assert sorted(measured) == boxes, f"{view} on {paper}: {measured}"
+
+
 example = (Path(__file__).parent.parent / "examples" / "office.txt").read_text(encoding="utf-8")
 for paper in ["a3", "a4", "letter", "tabloid"]:
     check(f"example-{paper}", example, paper)
+    check_boxes(paper)
 
 check("markup", "rack <A> height=1 depth=1\ndevice <i>&\"' height=1 depth=1\nface 3 usb", "a4")
 check("longest-row", "rack A height=1 depth=9\ndevice a height=1 depth=9\nface 9999 lc", "letter")
