@@ -84,3 +84,82 @@ test device_problem {
   "width=451"            => "2: width must be full, half, third or 1 to 450 mm, not '451'"
   "width=half align=226" => "2: align must be left, center, right or 0 to 225 mm, not '226'"
 }
+
+type Width = Int where 1 <= it <= 450
+type Alignment = left | center | right | millimetres(Width)
+type Groups = List<(Kind, Measure)> where 1 <= it.size <= 3
+
+data Written {
+  height: Measure,
+  depth: Measure,
+  width: Width?,
+  side: Side?,
+  level: Measure?,
+  alignment: Alignment?,
+  order: Order?,
+  rows: List<(Bool, Groups)>,  // Each is on the face if its Bool is true.
+  has_suffixes: Bool,
+  first_setting: u8,
+}
+
+// Adds the device's lines, and returns what they should be read as.
+fn write_device(edit lines: List<Text>, device: Written) -> Item {
+  (units, mm) = if device.has_suffixes { ("U", "mm") } else { ("", "") }
+  width = device.width else 450
+  var settings: List<Text> = ["height={device.height}{units}", "depth={device.depth}{mm}"]
+  if device.width is not none { settings.push("width={width}{mm}") }
+  if device.side is some(side) { settings.push("side={side.name}") }
+  if device.level is some(level) { settings.push("at={level}{units}") }
+  if device.order is some(order) { settings.push("order={order.name}") }
+
+  var offset: Size? = none
+  if device.alignment is some(alignment) {
+    (word, from_left): (Text, Int) = match alignment {
+      :left => ("left", 0)
+      :center => ("center", (450 - width) / 2)
+      :right => ("right", 450 - width)
+      :millimetres(wanted) => ("{min(wanted, 450 - width)}{mm}", min(wanted, 450 - width))
+    }
+
+    settings.push("align={word}")
+    offset = from_left
+  }
+
+  first = Int(device.first_setting) % settings.size
+  name = "unit {lines.size}"
+  lines.push("device {name} {(settings[first..] + settings[..first]).join(" ")}")
+  var expected = Item {
+    name,
+    line: lines.size,
+    height: device.height,
+    width,
+    depth: device.depth,
+    side: device.side else :front,
+    level: device.level,
+    offset,
+    order: device.order else :rows,
+  }
+
+  for (is_face, groups) in device.rows {
+    words = groups.map(((kind, count)) => "{count} {kind.name}").join(", ")
+    lines.push("  {if is_face { "face" } else { "back" }} {words}")
+    row = Row { groups: groups.map(((kind, count)) => Group { kind, count }) }
+    if is_face { expected.face.push(row) } else { expected.back.push(row) }
+  }
+
+  expected
+}
+
+// The proofs start from what's read here.
+test "whatever is written is read back" (racks: List<(Measure, Measure, List<Written>)>) {
+  var lines = List<Text>(), expected = List<Listing>()
+  for at, (height, depth, devices) in racks {
+    lines.push("rack R{at} height={height} depth={depth}")
+    cabinet = Cabinet { name: "R{at}", height, depth }
+    var listing = Listing { cabinet, line: lines.size, items: [] }
+    for device in devices { listing.items.push(write_device(edit lines, device)) }
+    expected.push(listing)
+  }
+
+  expect parse(lines.join("\n")) == expected
+}

@@ -91,6 +91,26 @@ test "draw saves each view of each rack" with scenarios {
   })
 }
 
+test "a mistake of form is reported at its line, and nothing is saved" with scenarios {
+  with_inventory("{fitting}\nrack B", () => {
+    expect run_command("draw in -o out")
+      == CommandResult { exit_code: 1, stderr: "racksheets: line 5: height= is missing\n" }
+    expect read_file("out/a-front.svg") is none
+  })
+}
+
+test "each file has the view that its name says, of its own rack" with scenarios {
+  with_inventory("{fitting}\nrack B height=1 depth=300", () => {
+    expect run_command("draw in -o out").exit_code == 0
+    for rack in ["A", "B"] {
+      for view in ["front", "rear", "side"] {
+        svg = read_file("out/{rack.lower_ascii()}-{view}.svg") else panic("no sheet")
+        expect svg.contains("<title>{rack}, {view} view</title>")
+      }
+    }
+  })
+}
+
 test "draw saves nothing if any rack has a clash" with scenarios {
   with_inventory("{clashing}\nrack C height=1 depth=300", () => {
     expect run_command("draw in -o out") == CommandResult { exit_code: 1, stderr: clash_messages }

@@ -27,6 +27,20 @@ test "a device with no level takes the lowest room, around those that have one" 
   ]) == "U2-3 full width; U1 full width; U1 full width"
 }
 
+test "a device with a level is placed before one without, wherever it's listed" {
+  expect outcome(["a height=1 width=half depth=100", "b at=1 height=1 width=half depth=100"])
+    == "U1 right half; U1 left half"
+}
+
+// NOTES.md asks whether this rack should be accepted, since 'a' could go on the right.
+test "a chosen place isn't moved for a later device" {
+  a = "a at=1 height=1 width=half depth=100"
+  b = "b at=1 height=2 width=half depth=100"
+  c = "c at=2 height=1 width=half depth=100 align=right"
+  expect outcome([a, b, c]).starts_with("'b' clashes with 'a' (line 2) at U1")
+  expect outcome([b, a, c]) == "U1-2 left half; U1 right half; U2 right half"
+}
+
 test "a device that finds no room is named, along with any clash" {
   fixed = "b at=2 height=1 depth=400"
   no_room = "'a' (2U, 450 mm wide, 400 mm deep) finds no room at the front of rack 'A'"
