@@ -59,18 +59,42 @@ bnc, serial, vga, hdmi, c13, c14, c19, c20, mains and other.
 
 ## What's proved, and what's only tested
 
-Proved:
-- Once each device has a position, a rack is accepted exactly if none sticks out and no two overlap.
-  Two overlap exactly if they share a level and neither their widths nor their depths leave room.
-  Every such pair is found, and no other. No sheet is saved before the inventory is accepted.
-- The occupied units are those that have a device, and with the free ones they add up to the height.
-- Each free space is inside the rack and overlaps no device, and the deepest come first.
-- A device's socket numbers run from 1 with none skipped or repeated.
-- A device's position in the rear view is the mirror image of its position in the front view.
+The proofs start from the racks and devices that were read from the inventory. They stop at whole
+units and millimetres, before anything is put on paper or in a list. They're about runs that finish,
+so they don't rule out a crash.
 
-Only tested:
-- Reading the inventory, choosing the positions that it leaves out, and wording the messages and lists.
-- That no usable space is missing from the list, and which devices are hidden or ghosted. Both are
-  compared with a cell-by-cell model on generated racks.
-- Everything on paper: that each listed socket is drawn with its own number in every view, that the
-  number is uncovered, and that its type is at least 2 mm. The widths of text are estimates for Arial.
+Proved:
+- An accepted inventory has every listed rack. Each rack has every listed device once and no other,
+  with the name, size and side that its line gave, and with its level and offset if those were given.
+- In an accepted rack no device sticks out and no two overlap. Two overlap exactly if they share a
+  level and neither their widths nor their depths leave room.
+- A rack whose positions are all given is accepted exactly if they fit. If some are left open and the
+  rest fit, it's refused only if an open device has no room among the places that the others got.
+  That isn't to say that no other arrangement would fit.
+- The search for an open place finds the lowest with room, and the leftmost at that level.
+- If all its racks are accepted, an inventory is accepted exactly if their files' names start
+  differently. A refusal has a message for every clash in every rack, with both devices' names.
+- No file is written before the inventory is accepted, and none is ever deleted.
+- The occupied units are those that have a device, and with the free ones they add up to the height.
+- Each free space is inside the rack, is empty, and reaches the rails that are named for it. No part
+  of it could be deeper. Every spot that has a free rail is in exactly one space, so none is missed
+  and no two overlap. The deepest come first.
+- A device has just the sockets that its rows list, each of its listed kind. Their numbers run from 1
+  across the face and then the back, along rows or down columns as listed, with none skipped or
+  repeated.
+- Each view is worked out with every device, at its own units and its own width or depth, and the
+  rear is the mirror image of the front. A spot of a device counts as visible exactly if nothing is
+  in front of it, and a device as ghosted exactly if it's more than 150 mm in.
+
+Only tested, on examples and on generated inventories:
+- Reading the inventory.
+- That each device's box is drawn at its own units, width and depth in all three views, as measured
+  by the sheet's own frame, unit numbers and ruler. The same goes for which boxes are ghosted, left
+  out or painted over.
+- That each socket is drawn with its own number, at the right end of the rack and in its listed row
+  and column, that the number is uncovered, and that its type is at least 2 mm. The widths of text
+  are estimates for Arial.
+- That the words in the lists of spaces and devices say what was worked out.
+
+Only tested on examples: the order in which open places are chosen, that neighbouring free spaces
+are joined, the rest of the messages, how lists are laid out on the sheets, and writing the SVG files.
