@@ -4,11 +4,11 @@
 - **Does the inventory say where each device goes?** The spec lists sizes and the mounting side, but
   no position, and yet it speaks of clashes. So a position may be given, and one that's left out is
   chosen by the program and marked as such.
-- **Should the program try other arrangements before it refuses a rack?** Here it doesn't, so rule 2
-  only promises acceptance if every position is given. Say that a half-width device is at U1, a
-  second is at U1-2, and a third is at U2 with `align=right`. The first takes the left half of U1, and
-  the second is then reported as clashing with it, though all three fit if the first goes on the
-  right. Giving its `align` gets the rack accepted.
+- **Does rule 2 ask the program to try other arrangements when `align` or `at` is left out?** Here
+  it doesn't try any. Say that a half-width device is at U1, a second is at U1-2, and a third is at
+  U2 with `align=right`. The first takes the left half of U1, and the second is then reported as
+  clashing with it, though all three fit if the first goes on the right. Giving its `align` gets the
+  rack accepted.
 - **Should a rack with a clash still be drawn?** Here it isn't, since a sheet on a cabinet looks
   like a plan that works. Every clash is named, and no sheet of any rack is saved.
 - **Whose left is "left" for a device that's mounted at the rear?** Here it's always the left of

@@ -72,8 +72,9 @@ Proved:
   rest fit, it's refused only if an open device has no room among the places that the others got.
   That isn't to say that no other arrangement would fit.
 - The search for an open place finds the lowest with room, and the leftmost at that level.
-- If all its racks are accepted, an inventory is accepted exactly if their files' names start
-  differently. A refusal has a message for every clash in every rack, with both devices' names.
+- An inventory whose racks all fit is refused only if two of them would have the same file names,
+  and then it always is. Turning a rack's name into a file's is only tested.
+- A refusal has a message for every clash in every rack, with both devices' names.
 - No file is written before the inventory is accepted, and none is ever deleted.
 - The occupied units are those that have a device, and with the free ones they add up to the height.
 - Each free space is inside the rack, is empty, and reaches the rails that are named for it. No part
