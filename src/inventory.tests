@@ -71,6 +71,11 @@ test problem {
   "rack A\u{1b}[2J height=1 depth=1"   => "1: this line has a control character"
 }
 
+test "a comment doesn't swallow the lines after a lone carriage return" {
+  text = "rack A height=3 depth=600 # upstairs\rdevice a at=1 height=1 depth=100\r"
+  expect problem(text) == "1: this line has a line break that isn't LF or CR LF"
+}
+
 fn device_problem(settings: Str) -> Text {
   problem("rack A height=9 depth=600\ndevice d at=1 height=1 depth=50 {settings}")
 }
