@@ -168,3 +168,35 @@ test "whatever is written is read back" (racks: List<(Measure, Measure, List<Wri
 
   expect parse(lines.join("\n")) == expected
 }
+
+// All that Unicode calls a line break, and so all that an editor may show as one.
+table Break      | text: Str {
+  line_feed      | "\n"
+  windows        | "\r\n"
+  carriage       | "\r"
+  vertical_tab   | "\u{b}"
+  form_feed      | "\u{c}"
+  next_line      | "\u{85}"
+  line_separator | "\u{2028}"
+  paragraph      | "\u{2029}"
+}
+
+table Line  | text: Str {
+  blank     | ""
+  comment   | "#\ta note"
+  rack      | "rack A height=9 depth=600"
+  device    | "device d height=1 depth=50"
+  commented | "\tdevice d height=1 depth=50 # a note"
+}
+
+test "however its lines end, an inventory is read in full or refused" (lines: List<(Break, Line)>) {
+  text = Line.rack.text + lines.map(((ending, line)) => ending.text + line.text).join("")
+  listings = parse(text) catch _ {
+    expect lines.any(((ending, _)) => ending is not :line_feed | :windows)
+    return
+  }
+
+  expect listings.size == 1 + lines.count(((_, line)) => line is :rack)
+  expect listings.sum(listing => listing.items.size)
+    == lines.count(((_, line)) => line is :device | :commented)
+}
