@@ -38,6 +38,7 @@
   A place that the program chose has a star on the sheets.
 - A mistake of form stops the reading at its line. Once the form is right, all that doesn't fit is
   reported together.
+- Lines end with LF or CR LF. Any other line break inside a line is a mistake, even in a comment.
 - Two devices may have the same name. Two racks may not have names that differ only in case or
   punctuation, since their files would have the same names.
 - `draw` replaces a rack's earlier sheets. It warns of any that the rack no longer needs, but never

@@ -156,7 +156,16 @@ fn words_before_comment(text: Str) -> List<Str> {
   words
 }
 
+// Editors differ on whether these end a line, so what follows one may or may not be in a comment.
+fn is_odd_line_break(c: Char) -> Bool {
+  c is '\r' | '\u{b}' | '\u{c}' | '\u{85}' | '\u{2028}' | '\u{2029}'
+}
+
 fn read_line(edit listings: List<Listing>, text: Str, line: Int) {
+  if unicode.trim(text).chars.any(c => is_odd_line_break(c)) {
+    fail Mistake { message: "this line has a line break that isn't LF or CR LF" }
+  }
+
   words = words_before_comment(text)
   if words.any(word => word.chars.any(c => c.is_unsafe_to_print())) {
     fail Mistake { message: "this line has a control character" }
