@@ -48,6 +48,18 @@ test "a device that finds no room is named, along with any clash" {
   expect outcome(["a height=2 depth=400", fixed, fixed]).starts_with("{no_room}; 'b' clashes")
 }
 
+test "a device that could stand beside another isn't said to clash with it" {
+  half = "a at=3 height=1 width=half depth=100"
+  expect outcome([half, "b at=3 height=2 width=half depth=100"])
+    == "'b' needs U3-4, but rack 'A' ends at U3"
+  expect outcome([half, "b at=3 height=1 width=half depth=700"])
+    == "'b' is 700 mm deep, but rack 'A' has 600 mm"
+
+  full = "b at=2 height=1 depth=100"
+  expect outcome(["{half} align=left", full, "c at=2 height=2 width=half depth=100"])
+    == "'c' clashes with 'b' (line 3) at U2: their widths overlap by 225 mm, and both are mounted at the front"
+}
+
 test "a placed device has its sockets" {
   text = "rack A height=3 depth=600\ndevice a height=1 depth=50\nback 1 c14\nface 2 lc"
   panels = racks_in(text)[0].devices[0].panels
