@@ -1,3 +1,5 @@
+import ./geometry { Span }
+import ./samples { Sketch, cell_width }
 import ./wording { across_text }
 
 // Where each device of a 3U rack ends up, or else the problems.
@@ -65,4 +67,43 @@ test "a placed device has its sockets" {
   panels = racks_in(text)[0].devices[0].panels
   expect panels.face.map(socket => socket.number) == [1, 2]
   expect panels.back.map(socket => socket.number) == [3]
+}
+
+// Every place on the grid that the device could have, at its own level.
+fn choices(sketch: Sketch, has_align: Bool) -> List<Device> {
+  device = sketch.device()
+  if has_align { return [device] }
+  width = device.across.length()
+  List.filled_by(1 + (450 - width) / cell_width, step => Device {
+    ..device,
+    across: Span { start: step * cell_width, end: step * cell_width + width },
+  })
+}
+
+type Wanted = List<(Sketch, Bool)> where it.size <= 6
+
+// The rack is a unit lower than the grid, so some devices stick out.
+test "two devices are said to clash exactly if they can't be put apart" (wanted: Wanted) {
+  var text = "rack A height=5 depth=600\n", expected = List<Text>()
+  for at, (sketch, has_align) in wanted {
+    Device { units, across, depth, side, .. } = sketch.device()
+    text.add("device d{at} at={units.start} height={units.length()} width={across.length()} ")
+    text.add("depth={depth} side={side.name}")
+    text.add(if has_align { " align={across.start}\n" } else { "\n" })
+    for earlier, (other, other_has_align) in wanted[..at] {
+      is_certain = choices(sketch, has_align)
+        .all(a => choices(other, other_has_align).all(b => samples.share_a_cell(a, b)))
+      if is_certain { expected.push("'d{at}' clashes with 'd{earlier}'") }
+    }
+  }
+
+  var named = List<Text>()
+  _ = racks_in(text) catch refusal {
+    for problem in refusal.problems {
+      (pair, _) = problem.message.cut_text(" (line")
+      if pair.contains("clashes") { named.push(pair) }
+    }
+  }
+
+  expect named == expected
 }
