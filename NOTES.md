@@ -6,9 +6,9 @@
   chosen by the program and marked as such.
 - **Does rule 2 ask the program to try other arrangements when `align` or `at` is left out?** Here
   it doesn't try any. Say that a half-width device is at U1, a second is at U1-2, and a third is at
-  U2 with `align=right`. The first takes the left half of U1, and the second is then reported as
-  clashing with it, though all three fit if the first goes on the right. Giving its `align` gets the
-  rack accepted.
+  U2 with `align=right`. The first takes the left half of U1, and the second then finds no room,
+  though all three fit if the first goes on the right. The message says to give their `align`, which
+  gets the rack accepted.
 - **Should a rack with a clash still be drawn?** Here it isn't, since a sheet on a cabinet looks
   like a plan that works. Every clash is named, and no sheet of any rack is saved.
 - **Whose left is "left" for a device that's mounted at the rear?** Here it's always the left of
@@ -36,6 +36,8 @@
 - Devices with a full position are placed first, then those with only a level, and then the rest.
   Each takes the first place with room, and nothing is moved afterward to make room for a later one.
   A place that the program chose has a star on the sheets.
+- A device that finds no room is reported as that, with the others at its level if it has one. It's
+  only said to clash with a device that no choice of a missing `align` could get it clear of.
 - A mistake of form stops the reading at its line. Once the form is right, all that doesn't fit is
   reported together.
 - Lines end with LF or CR LF. Any other line break inside a line is a mistake, even in a comment.

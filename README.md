@@ -74,7 +74,9 @@ Proved:
 - The search for an open place finds the lowest with room, and the leftmost at that level.
 - An inventory whose racks all fit is refused only if two of them would have the same file names,
   and then it always is. Turning a rack's name into a file's is only tested.
-- A refusal has a message for every clash in every rack, with both devices' names.
+- A refusal has a message for every clash in every rack, with both devices' names. Two devices clash
+  if both have a level and they overlap wherever their lines let them go. No other pair is given that
+  message.
 - No file is written before the inventory is accepted, and none is ever deleted.
 - The occupied units are those that have a device, and with the free ones they add up to the height.
 - Each free space is inside the rack, is empty, and reaches the rails that are named for it. No part

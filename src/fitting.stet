@@ -18,6 +18,7 @@ pub spec fn is_as_listed(device: Device, item: Item) -> Bool {
     and device.across.end - device.across.start == item.width
     and (item.level is none or item.level == device.units.start)
     and (item.offset is none or item.offset == device.across.start)
+    and (item.offset is not none or 0 <= device.across.start <= max(opening_width - item.width, 0))
     and device.is_place_chosen == is_open(item)
 }
 
@@ -175,9 +176,12 @@ fn ascending(numbers: [Int]) -> List<Int> {
   Set.of(numbers).keys().sorted()
 }
 
-// The item at its own level, whether or not it fits there, so that what it clashes with can be
-// named.
-fn at_given_level(item: Item) -> Device? { device_at(item, try item.level, item.offset else 0) }
+// The item at its own level, as far left or right as its line allows, whatever else is there.
+pub fn furthest_left(item: Item) -> Device? { device_at(item, try item.level, item.offset else 0) }
+
+pub fn furthest_right(item: Item) -> Device? {
+  device_at(item, try item.level, item.offset else max(opening_width - item.width, 0))
+}
 
 // The place of each item whose line gives all of it, and none for the others.
 pub fn given_places(items: [Item]) -> List<Device?> {
@@ -190,7 +194,7 @@ pub fn given_places(items: [Item]) -> List<Device?> {
     }
   }
 
-  items.map(item => if has_open_place(item) { none } else { at_given_level(item) })
+  items.map(item => if has_open_place(item) { none } else { furthest_left(item) })
 }
 
 // None of these places sticks out, and no two overlap.
@@ -247,17 +251,20 @@ fn fit_among(cabinet: Cabinet, places: [Device?], own: Int, item: Item) -> Devic
   first_fit(cabinet, taken, item)
 }
 
-// Each item's place, or none if it has no level and finds no room. Those with less freedom go
+// Each item's place, or none if that was left open and it finds no room. Those with less freedom go
 // first.
 pub fn choose_places(listing: Listing) -> List<Device?> {
   claim result.size == listing.items.size
   claim every at, item in listing.items {
-    if result[at] is some(device) { is_as_listed(device, item) } else { item.level is none }
+    if result[at] is some(device) {
+      is_as_listed(device, item)
+    } else {
+      is_open(item) and is_crowded_out(listing.cabinet, result, at, item)
+    }
   }
 
-  claim if all_fit(listing.cabinet, given_places(listing.items))
-      and not is_one_crowded_out(listing, result) {
-    all_fit(listing.cabinet, result) and every place in result { place is not none }
+  claim if all_fit(listing.cabinet, given_places(listing.items)) {
+    all_fit(listing.cabinet, result)
   }
 
   Listing { cabinet, items, .. } = listing
@@ -274,16 +281,17 @@ pub fn choose_places(listing: Listing) -> List<Device?> {
     }
 
     invariant every earlier in 0..turn {
-      places[order[earlier]] is not none or items[order[earlier]].level is none
+      if places[order[earlier]] is none {
+        is_open(items[order[earlier]])
+          and is_crowded_out(cabinet, places, order[earlier], items[order[earlier]])
+      }
     }
 
-    invariant if did_fit and not is_one_crowded_out(listing, places) {
-      all_fit(cabinet, places) and every earlier in 0..turn { places[order[earlier]] is not none }
-    }
+    invariant if did_fit { all_fit(cabinet, places) }
 
     item = items[at]
     if not has_open_place(item) { continue }
-    places[at] = fit_among(cabinet, places, at, item) else at_given_level(item)
+    places[at] = fit_among(cabinet, places, at, item)
   }
 
   places

@@ -1,9 +1,10 @@
-// Puts the items of an inventory in their rack, and explains why if they don't fit.
+// Puts the items of an inventory in their racks, or refuses it.
 import ./fitting { all_fit, choose_places, given_places, is_as_listed, is_one_crowded_out, is_open }
 import ./inventory { Item, Listing, Problem }
+import ./misfits { names_every_clash }
 import ./panel { Panels }
-import ./rack { Cabinet, Device, DoesNotFit, Rack }
-import ./wording { file_stem, units_text }
+import ./rack { Device, Rack }
+import ./wording { file_stem }
 
 pub data Refusal { problems: List<Problem> }
 
@@ -23,46 +24,19 @@ pub spec fn is_built_from(rack: Rack, listing: Listing) -> Bool {
   rack.cabinet == listing.cabinet and are_the_items(rack.devices, listing.items)
 }
 
-spec fn is_placed_as(device: Device, place: Device?) -> Bool {
-  place is some(other) and device == Device { ..other, panels: device.panels }
-}
-
-// Every two of these places are among the devices, in the same order.
-spec fn keeps_pairs(devices: [Device], places: [Device?]) -> Bool {
-  every second in 0..places.size {
-    every first in 0..second {
-      if places[first] is not none and places[second] is not none {
-        any later in 0..devices.size {
-          any earlier in 0..later {
-            is_placed_as(devices[earlier], places[first])
-              and is_placed_as(devices[later], places[second])
-          }
-        }
-      }
-    }
-  }
-}
-
 data Arrangement { devices: List<Device>, left_over: List<Item> }
 
 fn arrange(listing: Listing) -> Arrangement {
   claim if result.left_over.is_empty() { are_the_items(result.devices, listing.items) }
-  claim keeps_pairs(result.devices, choose_places(listing))
-  claim if all_fit(listing.cabinet, choose_places(listing))
-      and every place in choose_places(listing) { place is not none } {
-    result.left_over.is_empty()
-      and rack.are_inside(listing.cabinet, result.devices)
+  claim result.left_over.is_empty() == every place in choose_places(listing) { place is not none }
+  claim if result.left_over.is_empty() and all_fit(listing.cabinet, choose_places(listing)) {
+    rack.are_inside(listing.cabinet, result.devices)
       and rack.are_apart(listing.cabinet, result.devices)
   }
 
   var devices = List<Device>(), left_over = List<Item>()
   places = choose_places(listing)
   for at, place in places {
-    invariant keeps_pairs(devices, places[..at])
-    invariant every done in places[..at] {
-      done is none or any device in devices { is_placed_as(device, done) }
-    }
-
     invariant if left_over.is_empty() { are_the_items(devices, listing.items[..at]) }
     invariant if left_over.is_empty() {
       every done in 0..at {
@@ -82,89 +56,6 @@ fn arrange(listing: Listing) -> Arrangement {
   Arrangement { devices, left_over }
 }
 
-fn no_room_problem(cabinet: Cabinet, item: Item) -> Problem {
-  size = "{item.height}U, {item.width} mm wide, {item.depth} mm deep"
-  message = "'{item.name}' ({size}) finds no room at the {item.side} of rack '{cabinet.name}'"
-  Problem { line: item.line, message }
-}
-
-// Widths and offsets are checked as they're read, so only the depth or the height can be at fault.
-fn sticking_out_problem(cabinet: Cabinet, device: Device) -> Problem {
-  message = if device.depth > cabinet.depth {
-    "'{device.name}' is {device.depth} mm deep, but rack '{cabinet.name}' has {cabinet.depth} mm"
-  } else {
-    "'{device.name}' needs {units_text(device.units)}, but rack '{cabinet.name}' ends at U{cabinet.height}"
-  }
-
-  Problem { line: device.line, message }
-}
-
-spec fn names_both(problem: Problem, first: Device, second: Device) -> Bool {
-  problem.line == second.line
-    and problem.message.contains(first.name)
-    and problem.message.contains(second.name)
-}
-
-spec fn names_every_clash(problems: [Problem], cabinet: Cabinet, places: [Device?]) -> Bool {
-  every second in 0..places.size {
-    every first in 0..second {
-      if places[first] is some(a)
-          and places[second] is some(b)
-          and a.body(cabinet).overlaps(b.body(cabinet)) {
-        any problem in problems { names_both(problem, a, b) }
-      }
-    }
-  }
-}
-
-spec fn names_clashes_of(problems: [Problem], cabinet: Cabinet, devices: [Device]) -> Bool {
-  every second in 0..devices.size {
-    every first in 0..second {
-      if devices[first].body(cabinet).overlaps(devices[second].body(cabinet)) {
-        any problem in problems { names_both(problem, devices[first], devices[second]) }
-      }
-    }
-  }
-}
-
-proof fn clashes_are_named(
-  problems: [Problem],
-  cabinet: Cabinet,
-  devices: [Device],
-  places: [Device?],
-) {
-  require keeps_pairs(devices, places), names_clashes_of(problems, cabinet, devices)
-  claim names_every_clash(problems, cabinet, places)
-}
-
-fn clash_problem(cabinet: Cabinet, first: Device, second: Device) -> Problem {
-  claim names_both(result, first, second)
-
-  units = units_text(first.units.shared_with(second.units))
-  width = first.across.shared_with(second.across).length()
-  depths = if first.side == second.side {
-    "both are mounted at the {first.side}"
-  } else {
-    "their depths add up to {first.depth + second.depth} mm in a rack of {cabinet.depth} mm"
-  }
-
-  pair = "'{second.name}' clashes with '{first.name}' (line {first.line}) at {units}"
-  Problem { line: second.line, message: "{pair}: their widths overlap by {width} mm, and {depths}" }
-}
-
-fn misfit_problems(cabinet: Cabinet, devices: [Device], misfit: DoesNotFit) -> List<Problem> {
-  proved require rack.are_the_clashes(misfit.clashes, cabinet, devices)
-  claim result.size == misfit.sticking_out.size + misfit.clashes.size
-  claim names_clashes_of(result, cabinet, devices)
-
-  var problems = misfit.sticking_out.map(device => sticking_out_problem(cabinet, device))
-  for clash in misfit.clashes {
-    problems.push(clash_problem(cabinet, devices[clash.first], devices[clash.second]))
-  }
-
-  problems
-}
-
 // Every given position fits, and each device that was left open has room among the others.
 spec fn can_be_built(listing: Listing) -> Bool {
   all_fit(listing.cabinet, given_places(listing.items))
@@ -181,24 +72,15 @@ pub fn build(listing: Listing) -> Rack {
 
   claim if fails refusal { not refusal.problems.is_empty() }
   claim if fails refusal {
-    names_every_clash(refusal.problems, listing.cabinet, choose_places(listing))
+    names_every_clash(refusal.problems, listing.cabinet, listing.items)
   }
 
-  cabinet = listing.cabinet
   Arrangement { devices, left_over } = arrange(listing)
-  var problems = left_over.map(item => no_room_problem(cabinet, item))
-  {
-    rack = Rack(cabinet, devices)
-    if problems.is_empty() { return rack }
-  } catch misfit {
-    problems.extend(misfit_problems(cabinet, devices, misfit))
+  if left_over.is_empty() {
+    { return Rack(listing.cabinet, devices) } catch _ {}
   }
 
-  prove names_every_clash(problems, cabinet, choose_places(listing)) by {
-    clashes_are_named(problems, cabinet, devices, choose_places(listing))
-  }
-
-  fail Refusal { problems: problems.sorted_by(problem => problem.line) }
+  fail Refusal { problems: misfits.explain(listing, left_over) }
 }
 
 spec fn have_own_files(listings: [Listing]) -> Bool {

@@ -1,6 +1,6 @@
 import ./geometry { Span }
 import ./samples { Sketch, cell_width }
-import ./wording { across_text }
+import ./wording { across_text, units_text }
 
 // Where each device of a 3U rack ends up, or else the problems.
 fn outcome(devices: [Str]) -> Text {
@@ -18,7 +18,8 @@ test "half-width devices at one level go side by side" {
   half = "h at=2 height=1 width=half depth=100"
   expect outcome([half, half]) == "U2 left half; U2 right half"
   expect outcome([half, "{half} align=left"]) == "U2 right half; U2 left half"
-  expect outcome([half, half, half]).starts_with("'h' clashes with 'h' (line 2) at U2")
+  expect outcome([half, half, half])
+    == "'h' (1U, 225 mm wide, 100 mm deep) finds no room at U2 beside 'h' (line 2), 'h' (line 3). If they can all fit, give each an align"
 }
 
 test "a device with no level takes the lowest room, around those that have one" {
@@ -39,7 +40,8 @@ test "a chosen place isn't moved for a later device" {
   a = "a at=1 height=1 width=half depth=100"
   b = "b at=1 height=2 width=half depth=100"
   c = "c at=2 height=1 width=half depth=100 align=right"
-  expect outcome([a, b, c]).starts_with("'b' clashes with 'a' (line 2) at U1")
+  expect outcome([a, b, c])
+    == "'b' (2U, 225 mm wide, 100 mm deep) finds no room at U1-2 beside 'a' (line 2), 'c' (line 4). If they can all fit, give each an align"
   expect outcome([b, a, c]) == "U1-2 left half; U1 right half; U2 right half"
 }
 
@@ -60,6 +62,18 @@ test "a device that could stand beside another isn't said to clash with it" {
   full = "b at=2 height=1 depth=100"
   expect outcome(["{half} align=left", full, "c at=2 height=2 width=half depth=100"])
     == "'c' clashes with 'b' (line 3) at U2: their widths overlap by 225 mm, and both are mounted at the front"
+}
+
+test "a clash gives the least overlap that the two lines allow" {
+  wide = "w at=1 height=1 width=300 depth=100"
+  expect outcome([wide, wide]).contains("their widths overlap by 150 mm")
+}
+
+test "a device that finds no room takes none from the others" {
+  full = "a at=1 height=1 depth=100"
+  tall = "b at=1 height=2 width=half depth=100"
+  expect outcome([full, tall, "c height=2 depth=100"])
+    == "'b' clashes with 'a' (line 2) at U1: their widths overlap by 225 mm, and both are mounted at the front"
 }
 
 test "a placed device has its sockets" {

@@ -44,34 +44,6 @@ pub fn is_clash(cabinet: Cabinet, a: Device, b: Device) -> Bool {
   a.units.overlaps(b.units) and not widths_leave_room and not depths_leave_room
 }
 
-// Two devices that need the same space, by their positions in the list of devices.
-pub data Clash { first: Int, second: Int }
-
-pub fn find_clashes(cabinet: Cabinet, devices: [Device]) -> List<Clash> {
-  // Every clash is found, and nothing else is.
-  claim every second in 0..devices.size {
-    every first in 0..second {
-      if is_clash(cabinet, devices[first], devices[second]) { result.has(Clash { first, second }) }
-    }
-  }
-
-  claim every clash in result {
-    0 <= clash.first < clash.second < devices.size
-      and is_clash(cabinet, devices[clash.first], devices[clash.second])
-  }
-
-  var clashes = List<Clash>()
-  for second in 0..devices.size {
-    for first in 0..second {
-      if is_clash(cabinet, devices[first], devices[second]) {
-        clashes.push(Clash { first, second })
-      }
-    }
-  }
-
-  clashes
-}
-
 pub spec fn are_inside(cabinet: Cabinet, devices: [Device]) -> Bool {
   every device in devices { cabinet.holds(device.body(cabinet)) }
 }
@@ -89,28 +61,15 @@ pub type Rack { pub readonly cabinet: Cabinet, pub readonly devices: List<Device
   claim are_inside(@cabinet, @devices)
   claim are_apart(@cabinet, @devices)
 
-pub spec fn are_the_clashes(clashes: [Clash], cabinet: Cabinet, devices: [Device]) -> Bool {
-  every second in 0..devices.size {
-    every first in 0..second {
-      is_clash(cabinet, devices[first], devices[second]) == clashes.has(Clash { first, second })
-    }
-  }
-}
-
-pub data DoesNotFit { sticking_out: List<Device>, clashes: List<Clash> }
+pub data DoesNotFit {}
 
 pub fn Rack.new(cabinet: Cabinet, devices: [Device]) -> Rack {
   claim succeeds == (are_inside(cabinet, devices) and are_apart(cabinet, devices))
   claim if succeeds { result.cabinet == cabinet and result.devices == devices }
-  claim if fails misfit { are_the_clashes(misfit.clashes, cabinet, devices) }
-  claim if fails misfit {
-    not misfit.sticking_out.is_empty() or not misfit.clashes.is_empty()
-  }
 
-  sticking_out = devices.filter(device => not cabinet.holds(device.body(cabinet)))
-  clashes = find_clashes(cabinet, devices)
-  if not sticking_out.is_empty() or not clashes.is_empty() {
-    fail DoesNotFit { sticking_out, clashes }
+  for at, device in devices {
+    has_clash = devices[..at].any(earlier => is_clash(cabinet, earlier, device))
+    if has_clash or not cabinet.holds(device.body(cabinet)) { fail DoesNotFit {} }
   }
 
   Rack { cabinet, devices: devices.list() }

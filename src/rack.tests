@@ -30,18 +30,23 @@ test "a device that sticks out is refused" {
     device(:front, 1, 0, 450, 601),
     device(:rear, 1, 0, 450, 601),
   )
-  expect Rack(samples.cabinet(), [outside]) fails DoesNotFit { sticking_out: [_], clashes: [] }
+  expect Rack(samples.cabinet(), [outside]) fails DoesNotFit {}
   expect Rack(samples.cabinet(), [device(:rear, 6, 0, 450, 600)]) succeeds
 }
 
 test "the clashes are the pairs that share a cell of a grid" (sketches: Sketches) {
   devices = sketches.map(sketch => sketch.device())
-  var expected = List<Clash>()
+  var are_all_apart = true
   for second, b in devices {
-    for first, a in devices[..second] {
-      if samples.share_a_cell(a, b) { expected.push(Clash { first, second }) }
+    for a in devices[..second] {
+      expect is_clash(samples.cabinet(), a, b) == samples.share_a_cell(a, b)
+      if samples.share_a_cell(a, b) { are_all_apart = false }
     }
   }
 
-  expect find_clashes(samples.cabinet(), devices) == expected
+  if are_all_apart {
+    expect Rack(samples.cabinet(), devices) succeeds
+  } else {
+    expect Rack(samples.cabinet(), devices) fails DoesNotFit {}
+  }
 }
