@@ -31,3 +31,15 @@ expect_text err "'power' clashes with 'switch'"
 
 expect_exit 2 "$PROGRAM" check missing
 expect_text err 'no such file or folder'
+
+# Nobody is reading what draw prints, as after `| head`. It has to save every sheet all the same.
+printf 'rack A height=4 depth=600\nrack B height=4 depth=600\n' > racks.txt
+mkfifo names
+exec 3<> names 4> names 3<&-
+code=0
+"$PROGRAM" draw racks.txt --out sheets >&4 || code=$?
+saved=$(ls sheets | wc -l)
+if [ "$code" != 0 ] || [ "$saved" -ne 6 ]; then
+  echo "with a closed pipe, draw saved $saved of 6 sheets and exited with $code"
+  exit 1
+fi
