@@ -44,7 +44,7 @@
 - Two devices may have the same name. Two racks may not have names that differ only in case or
   punctuation, since their files would have the same names.
 - `draw` replaces a rack's earlier sheets. It warns of any that the rack no longer needs, but never
-  deletes a file.
+  deletes a file. It carries on if nobody reads the names that it prints, as after `| head`.
 - Sockets are schematic: rows line up on the left, and shrink to fit their face. A row that couldn't
   physically fit isn't refused.
 - A panel is crowded if its numbers would be under 2.5 mm. Under 2 mm they're only in its detail

@@ -36,6 +36,11 @@ fn read_racks(inventory: Path) -> List<Rack> {
   placement.racks_in(text)
 }
 
+// Console.print would end the program at a closed pipe, and leave old sheets among the new.
+fn announce(file_name: Str) {
+  io.write_stdout("{file_name}\n") catch io.Error { reason: :closed, .. } {}
+}
+
 fn save_sheets(racks: [Rack], folder: Path, paper: Paper) {
   io.make_folders(folder)
   earlier = io.list_names(folder)
@@ -43,7 +48,7 @@ fn save_sheets(racks: [Rack], folder: Path, paper: Paper) {
     var saved = Set<Text>()
     for sheet in sheets.draw(rack, paper) {
       io.save("{folder}/{sheet.file_name}", sheet.drawing.svg())
-      Console.print(sheet.file_name)
+      announce(sheet.file_name)
       _ = saved.add(sheet.file_name)
     }
 
