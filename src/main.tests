@@ -126,6 +126,14 @@ test "two racks can't have the same file names" with scenarios {
   })
 }
 
+test "racks whose names differ in an accent or a numeral get their own files" with scenarios {
+  (first, second) = each(("①", "②"), ("ⅰ", "ⅱ"), ("कि", "की"), ("ตู้", "ตู"))
+  with_inventory("rack {first} height=1 depth=300\nrack {second} height=1 depth=300", () => {
+    expect run_command("draw in -o out").exit_code == 0
+    expect [first, second].all(name => read_file("out/{name}-front.svg") is not none)
+  })
+}
+
 test "draw says so if it can't save" with scenarios {
   with_inventory(fitting, () => {
     write_file("out", "a file, not a folder")
