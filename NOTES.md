@@ -41,8 +41,8 @@
 - A mistake of form stops the reading at its line. Once the form is right, all that doesn't fit is
   reported together.
 - Lines end with LF or CR LF. Any other line break inside a line is a mistake, even in a comment.
-- Two devices may have the same name. Two racks may not have names that differ only in case or
-  punctuation, since their files would have the same names.
+- Two devices may have the same name. Two racks may not have names that differ only in case,
+  punctuation or symbols, since their files would have the same names.
 - `draw` replaces a rack's earlier sheets. It warns of any that the rack no longer needs, but never
   deletes a file. It carries on if nobody reads the names that it prints, as after `| head`.
 - Sockets are schematic: rows line up on the left, and shrink to fit their face. A row that couldn't

@@ -40,10 +40,24 @@ pub fn numbers_text(sockets: [Socket]) -> Text {
   }
 }
 
+fn is_mark(c: Char) -> Bool {
+  unicode.category(c) is :nonspacing_mark | :spacing_mark | :enclosing_mark
+}
+
+// Marks count too, since they're the vowels of some scripts.
+fn is_part_of_word(c: Char) -> Bool {
+  is_numeral = unicode.category(c) is :decimal_number | :letter_number | :other_number
+  (unicode.is_letter(c) or is_numeral or is_mark(c)) and not unicode.is_default_ignorable(c)
+}
+
 // How the names of a rack's files start. It's in lower case, since many disks ignore case.
 pub fn file_stem(rack_name: Str) -> Text {
-  lower = unicode.lower(unicode.nfc(rack_name))
-  words = unicode.split_where(lower, c => not unicode.is_letter(c) and not unicode.is_digit(c))
+  lower = unicode.nfc(unicode.lower(rack_name))
+
+  // A mark at the start of a word was on a symbol, and goes with it.
+  words = unicode
+    .split_where(lower, c => not is_part_of_word(c))
+    .map(word => unicode.split_prefix_where(word, c => is_mark(c)).1)
   stem = words.filter(word => not word.is_empty()).join("-")
   if stem.is_empty() { "rack" } else { stem }
 }
