@@ -291,3 +291,16 @@ test "a short rack is drawn large, with its boxes below it" {
   expect found(sheet, "RIGHT").at.x - found(sheet, "LEFT").at.x > 130.0
   expect found(sheet, "U6 · enlarged").at.y > found(sheet, "LEFT").at.y + 80.0
 }
+
+test "a hidden device whose place was chosen has its star" {
+  inventory = """
+    rack A height=1 depth=600
+    device west  at=1 height=1 depth=400 width=half
+      back 1 c14
+    device east  at=1 height=1 depth=400 width=half align=right
+    device power at=1 height=1 depth=100 side=rear
+    """
+  sheets = sheets_of(inventory, :a4)
+  expect label_of(sheets[1], "west *") is not none
+  expect label_of(sheets[2], "hides west *") is not none
+}
