@@ -304,3 +304,17 @@ test "a hidden device whose place was chosen has its star" {
   expect label_of(sheets[1], "west *") is not none
   expect label_of(sheets[2], "hides west *") is not none
 }
+
+// A star may go on the line below its name, so they're counted. The key has one of its own.
+test "a device's name has a star wherever it's printed, if its place was chosen" (
+  wishes: Wishes,
+  paper: Paper,
+) {
+  set_time_limit(120s)
+  plan = plans.plan_of(wishes)
+  first = plan.entries.first() else return
+  for sheet in sheets_of(plan.text().replace("d0 at={first.low} ", "d0 "), paper) {
+    whole = labels(sheet).map(label => label.text).filter(text => not text.contains("…"))
+    expect whole.sum(text => text.count("*")) == 1 + whole.sum(text => text.count("d0"))
+  }
+}
