@@ -6,7 +6,7 @@ import ./lettering { fitted, smallest_size, width_of }
 import ./panel { Socket }
 import ./plate
 import ./rack { Device }
-import ./wording { place_text }
+import ./wording { name_text, place_text }
 
 // A panel that needs a detail box.
 pub data Subject {
@@ -111,7 +111,7 @@ fn title(part: Part, bar: Rect) -> List<Mark> {
     room * 0.65,
   )
   name = Label {
-    text: device.name,
+    text: name_text(device),
     at: Point { x: badge.right() + 1.8, y: bar.center().y },
     size: 3.2,
     is_bold: true,

@@ -5,6 +5,7 @@ import ./lettering { fitted, smallest_size }
 import ./rack { Cabinet, Rack, Side }
 import ./space
 import ./view { Patch, Sighting, Viewpoint }
+import ./wording { name_text }
 
 const unit_millimetres = 44.45
 
@@ -118,10 +119,10 @@ pub fn device_style(side: Side, is_ghost: Bool) -> Style {
   Style { fill: solid, stroke: ink, line_width: 0.3, corner: 0.5 }
 }
 
-// The device's name, for the middle of `room`. A star means that the program chose its place.
+// The device's name, for the middle of `room`.
 pub fn name_label(seen: Sighting, room: Rect, size: F64) -> Label {
   Label {
-    text: if seen.device.is_place_chosen { "{seen.device.name} *" } else { seen.device.name },
+    text: name_text(seen.device),
     at: room.center(),
     size,
     anchor: :middle,

@@ -5,7 +5,7 @@ import ./geometry { Span }
 import ./lettering { fitted, smallest_size, width_of, wrapped }
 import ./rack { Cabinet, Side }
 import ./view { Patch, Sighting }
-import ./wording { numbers_text }
+import ./wording { name_text, numbers_text }
 
 // Millimetres from the front rails, along the bottom of the frame.
 fn ruler(frame: Frame, cabinet: Cabinet) -> List<Mark> {
@@ -100,7 +100,7 @@ fn labels(frame: Frame, seen: Sighting, all: [Sighting]) -> List<Mark> {
   name = name_label(seen, inside, frame.name_size())
   hidden = all
     .filter(other => other.visible.is_empty() and other.covers.first() == seen.outline)
-    .map(other => other.device.name)
+    .map(other => name_text(other.device))
   name_width =
     max(width_of(name.text, name.size), width_of("hides {hidden.join(", ")}", smallest_size))
   is_beside = name_width > inside.width and beside.width > inside.width

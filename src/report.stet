@@ -3,7 +3,7 @@ import unicode
 import ./rack { Rack }
 import ./space
 import ./view
-import ./wording { across_text, numbers_text, units_text }
+import ./wording { across_text, name_text, numbers_text, units_text }
 
 pub fn tally_text(rack: Rack) -> Text {
   counts = space.tally(rack)
@@ -33,7 +33,7 @@ pub fn device_rows(rack: Rack) -> List<List<Text>> {
     rack.devices.sorted_by(device => (-device.units.end, Int(device.side), device.across.start))
   ordered.map(device => [
     units_text(device.units),
-    if device.is_place_chosen { "{device.name} *" } else { device.name },
+    name_text(device),
     across_text(device.across),
     "{device.depth} mm",
     "{device.side.name}",

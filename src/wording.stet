@@ -2,6 +2,12 @@
 import unicode
 import ./geometry { Span, opening_width }
 import ./panel { Socket }
+import ./rack { Device }
+
+// The name as the sheets give it. A star means that the program chose the device's place.
+pub fn name_text(device: Device) -> Text {
+  if device.is_place_chosen { "{device.name} *" } else { device.name }
+}
 
 pub fn units_text(units: Span) -> Text {
   if units.length() == 1 { "U{units.start}" } else { "U{units.start}-{units.end - 1}" }
