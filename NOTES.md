@@ -8,7 +8,18 @@
   it doesn't try any. Say that a half-width device is at U1, a second is at U1-2, and a third is at
   U2 with `align=right`. The first takes the left half of U1, and the second then finds no room,
   though all three fit if the first goes on the right. The message says to give their `align`, which
-  gets the rack accepted.
+  gets the rack accepted. Of random 42U racks that fit, with every `align` left out, about 4% are
+  refused this way at 30 devices and 22% at 50. The alternative is a search, which would need a limit
+  on its time.
+- **Should `draw` warn of the sheets of a rack that was renamed or removed?** Here it doesn't, since
+  they may belong to another inventory. So they stay in the folder, and may be printed with the rest.
+- **Should a rack that's too tall for the paper be split over sheets, or at least warned of?** Here
+  its sheet is just longer (over 49U on letter, or 53U on A4). Printing it to fit can take its numbers
+  under 2 mm.
+- **Is the room between a front device and a rear one a free space?** Here it isn't, since it has no
+  rails. So a level with two 50 mm panels in a 1200 mm rack has no free space.
+- **Should sockets that couldn't physically fit be refused?** Here they aren't, so a slip such as
+  `face 240 rj45` on a 1U device is drawn.
 - **Should a rack with a clash still be drawn?** Here it isn't, since a sheet on a cabinet looks
   like a plan that works. Every clash is named, and no sheet of any rack is saved.
 - **Whose left is "left" for a device that's mounted at the rear?** Here it's always the left of
@@ -30,7 +41,6 @@
 - A unit counts as occupied if any device is in it, however narrow or shallow.
 - A device is ghosted if it starts more than 150 mm in from the viewer's edge of the rack. So the
   back of a server that nearly fills the rack's depth is drawn solid.
-- A gap between a front device and a rear one isn't listed as free, since it has no rails.
 - Listed free spaces don't overlap. Neighbours are joined only if they have the same depth, so two
   that are listed apart may still take one taller or wider device, at the lesser depth.
 - Devices with a full position are placed first, then those with only a level, and then the rest.
@@ -45,11 +55,9 @@
   punctuation or symbols, since their files would have the same names.
 - `draw` replaces a rack's earlier sheets. It warns of any that the rack no longer needs, but never
   deletes a file. It carries on if nobody reads the names that it prints, as after `| head`.
-- Sockets are schematic: rows line up on the left, and shrink to fit their face. A row that couldn't
-  physically fit isn't refused.
+- Sockets are schematic: rows line up on the left, and shrink to fit their face.
 - A panel is crowded if its numbers would be under 2.5 mm. Under 2 mm they're only in its detail
   box. A panel that's too large for one box is cut into numbered parts.
 - A name that doesn't fit its place loses its middle. The list of devices always has it in full.
 - The side view is from the right, and has its own scale from front to rear, with a ruler. It gives
   socket numbers as ranges, where there's room.
-- A rack that's too tall to be read on the paper (over 53U on A4) gets a longer sheet.

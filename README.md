@@ -20,7 +20,7 @@ a view needs more sheets. The paper is `a3` (the default), `a4`, `letter` or `ta
 one that you'll print on, since smaller paper needs more detail boxes.
 
 The exit code is 1 for a clash or a mistake in the inventory, 2 for a wrong command or an inventory
-that can't be read, and 3 if a sheet can't be saved.
+that can't be read, and 3 if a sheet can't be saved or its name can't be printed.
 
 ## The inventory
 
@@ -97,6 +97,7 @@ Only tested, on examples and on generated inventories:
 - That each socket is drawn with its own number, at the right end of the rack and in its listed row
   and column, that the number is uncovered, and that its type is at least 2 mm. The widths of text
   are estimates for Arial.
+- That a device whose place was chosen has its star wherever its name is printed in full.
 - That the words in the lists of spaces and devices say what was worked out.
 
 Only tested on examples: the order in which open places are chosen, that neighbouring free spaces
