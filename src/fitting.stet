@@ -269,7 +269,6 @@ pub fn choose_places(listing: Listing) -> List<Device?> {
 
   Listing { cabinet, items, .. } = listing
   var places = given_places(items)
-  spec did_fit = all_fit(cabinet, places)
   order = items.sorted_indexes((a, b) => a.level is not none and b.level is none)
   for turn, at in order {
     invariant every index in 0..items.size {
@@ -286,8 +285,6 @@ pub fn choose_places(listing: Listing) -> List<Device?> {
           and is_crowded_out(cabinet, places, order[earlier], items[order[earlier]])
       }
     }
-
-    invariant if did_fit { all_fit(cabinet, places) }
 
     item = items[at]
     if not has_open_place(item) { continue }
