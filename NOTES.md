@@ -1,29 +1,7 @@
 # Notes
 
 ## Open questions about the spec
-- **Does the inventory say where each device goes?** The spec lists sizes and the mounting side, but
-  no position, and yet it speaks of clashes. So a position may be given, and one that's left out is
-  chosen by the program and marked as such.
-- **Does rule 2 ask the program to try other arrangements when `align` or `at` is left out?** Here
-  it doesn't try any. Say that a half-width device is at U1, a second is at U1-2, and a third is at
-  U2 with `align=right`. The first takes the left half of U1, and the second then finds no room,
-  though all three fit if the first goes on the right. The message says to give their `align`, which
-  gets the rack accepted. Of random 42U racks that fit, with every `align` left out, about 4% are
-  refused this way at 30 devices and 22% at 50. The alternative is a search, which would need a limit
-  on its time.
-- **Should `draw` warn of the sheets of a rack that was renamed or removed?** Here it doesn't, since
-  they may belong to another inventory. So they stay in the folder, and may be printed with the rest.
-- **Should a rack that's too tall for the paper be split over sheets, or at least warned of?** Here
-  its sheet is just longer (over 49U on letter, or 53U on A4). Printing it to fit can take its numbers
-  under 2 mm.
-- **Is the room between a front device and a rear one a free space?** Here it isn't, since it has no
-  rails. So a level with two 50 mm panels in a 1200 mm rack has no free space.
-- **Should sockets that couldn't physically fit be refused?** Here they aren't, so a slip such as
-  `face 240 rj45` on a 1U device is drawn.
-- **Should a rack with a clash still be drawn?** Here it isn't, since a sheet on a cabinet looks
-  like a plan that works. Every clash is named, and no sheet of any rack is saved.
-- **Whose left is "left" for a device that's mounted at the rear?** Here it's always the left of
-  someone who stands at the front of the rack.
+None.
 
 ## Rules that must always hold
 1. No two devices on my sheets need the same space, and none sticks out of the rack. Two share a
@@ -36,6 +14,9 @@
    and no other socket of its device has that number.
 6. What's on my left at the front is on my right at the rear, and I'm shown just what I could see
    from where I stand.
+7. Every cable joins two sockets that exist, and no socket has two cables.
+8. Every cable is listed from both ends, with the same label, sockets and length, and the sheets mark
+   exactly those sockets.
 
 ## Other rules that a user would notice
 - A unit counts as occupied if any device is in it, however narrow or shallow.
@@ -43,9 +24,11 @@
   back of a server that nearly fills the rack's depth is drawn solid.
 - Listed free spaces don't overlap. Neighbours are joined only if they have the same depth, so two
   that are listed apart may still take one taller or wider device, at the lesser depth.
+- The room between a front device and a rear one isn't a free space, since it has no rails.
 - Devices with a full position are placed first, then those with only a level, and then the rest.
   Each takes the first place with room, and nothing is moved afterward to make room for a later one.
-  A place that the program chose has a star on the sheets.
+  So a rack may be refused though another arrangement would fit. A place that the program chose has
+  a star on the sheets.
 - A device that finds no room is reported as that, with the others at its level if it has one. It's
   only said to clash with a device that no choice of a missing `align` could get it clear of.
 - A mistake of form stops the reading at its line. Once the form is right, all that doesn't fit is
@@ -53,11 +36,27 @@
 - Lines end with LF or CR LF. Any other line break inside a line is a mistake, even in a comment.
 - Two devices may have the same name. Two racks may not have names that differ only in case,
   punctuation or symbols, since their files would have the same names.
-- `draw` replaces a rack's earlier sheets. It warns of any that the rack no longer needs, but never
-  deletes a file. It carries on if nobody reads the names that it prints, as after `| head`.
-- Sockets are schematic: rows line up on the left, and shrink to fit their face.
+- `draw` replaces a rack's earlier sheets. It warns of any that the rack no longer needs, even its
+  first patch sheet, but never deletes a file. It doesn't warn of those of a rack that was renamed or
+  removed, since they may belong to another inventory. It carries on if nobody reads the names that
+  it prints, as after `| head`.
+- Sockets are schematic: rows line up on the left, and shrink to fit their face. Those that couldn't
+  physically fit aren't refused.
 - A panel is crowded if its numbers would be under 2.5 mm. Under 2 mm they're only in its detail
   box. A panel that's too large for one box is cut into numbered parts.
 - A name that doesn't fit its place loses its middle. The list of devices always has it in full.
 - The side view is from the right, and has its own scale from front to rear, with a ruler. It gives
   socket numbers as ranges, where there's room.
+- The `->` of a cable line is a word of its own. A name may have `/`, `:` or `->` in it, and one that
+  could be read as two devices, such as a device 'B/sw' and the 'sw' of rack B, fits more than one.
+- A range has at least two sockets, so `5-5` is a mistake of form. Socket 0 is one that doesn't exist.
+- Labels that differ in case are different. A range uses only its cables' labels, such as P-5, so
+  other lines may have the label P too.
+- A cable line may join two devices that are both in other racks. It's listed only where its ends are.
+- Each cable of a range gets its own messages, which come after those of the racks. A faulty cable
+  still takes its label and any socket that was found, so a later cable that wants one is named too.
+  Past its first 9999 cables, a range is checked only up to the first that has a socket missing.
+- A socket that has a cable is filled in black, with its number in the colour of its kind. If it's
+  hidden, or too small to draw, the mark is only in its detail box.
+- Patch sheets count in "Sheet 2 of 5". Long text on them is wrapped. If a rack's name is too long
+  for the heading, it's given in full at the top of the list.
