@@ -19,6 +19,13 @@ comms-a-front.svg, comms-a-rear.svg and comms-a-side.svg, and then comms-a-front
 a view needs more sheets. The paper is `a3` (the default), `a4`, `letter` or `tabloid`. Choose the
 one that you'll print on, since smaller paper needs more detail boxes.
 
+| Paper | `a3` | `a4` | `letter` | `tabloid` |
+|-|-|-|-|-|
+| The tallest rack that it holds | 81U | 53U | 49U | 83U |
+
+A taller rack's views are longer than the paper, with no warning. Printing them to fit can take their
+numbers under 2 mm.
+
 The exit code is 1 for a clash or a mistake in the inventory, 2 for a wrong command or an inventory
 that can't be read, and 3 if a sheet can't be saved or its name can't be printed.
 
