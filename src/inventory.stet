@@ -19,7 +19,13 @@ pub data Item {
   back: List<Row> = [],
 }
 
-pub data Listing { cabinet: Cabinet, line: Int, items: List<Item> }
+// One end of a cable line. For a range, `socket` is its first.
+pub data End { name: Text, socket: Size }
+
+// A cable line, which makes one cable, or else one for each pair of sockets in its two ranges.
+pub data Bundle { label: Text, line: Int, from: End, to: End, count: Int } where count >= 1
+
+pub data Listing { cabinet: Cabinet, line: Int, items: List<Item>, bundles: List<Bundle> = [] }
 
 pub data Problem { line: Int, message: Text }
 
@@ -148,6 +154,40 @@ fn parse_cabinet(words: [Str]) -> Cabinet {
   }
 }
 
+// Reads an end such as "sw:1" or "Wall B/sw:1-4", and how many sockets it has.
+fn parse_end(words: [Str]) -> (End, Int)? {
+  text = words.join(" ")
+  (name, numbers) = text.cut_last(':')
+  (first_text, last_text) = (try numbers).cut('-')
+  first = try Size.of(try first_text.parse_digits(10))
+  last = try Size.of(try (last_text else first_text).parse_digits(10))
+  if name.is_empty() or (last_text is not none and last <= first) { return none }
+  (End { name, socket: first }, last - first + 1)
+}
+
+fn parse_bundle(words: [Str], line: Int) -> Bundle {
+  // A device's name may have an arrow in it too, so each one is tried.
+  var readings = List<((End, Int), (End, Int))>()
+  for at in 1..words.size {
+    if words[at] != "->" { continue }
+    from = parse_end(words[1..at]) else continue
+    to = parse_end(words[at + 1..]) else continue
+    readings.push((from, to))
+  }
+
+  [((from, count), (to, other_count))] = readings else fail Mistake {
+    message: "expected a label and two sockets or rising ranges such as C1 sw:1 -> host:3, not '{words.join(" ")}'",
+  }
+
+  if count != other_count {
+    fail Mistake {
+      message: "cable '{words[0]}' has {count.with_noun("socket", "sockets")} at one end, but {other_count} at the other",
+    }
+  }
+
+  Bundle { label: words[0], line, from, to, count }
+}
+
 // A comment starts at a # that begins the line or stands alone, so "Server #2" is a name.
 fn words_before_comment(text: Str) -> List<Str> {
   var words = unicode.words(text)
@@ -185,8 +225,12 @@ fn read_line(edit listings: List<Listing>, text: Str, line: Int) {
       edit rows = if keyword == "face" { item.face } else { item.back }
       rows.push(parse_row(words[1..]))
     }
+    "cable" => {
+      edit listing = listings.last() else fail Mistake { message: "a cable needs a rack above it" }
+      listing.bundles.push(parse_bundle(words[1..], line))
+    }
     else => fail Mistake {
-      message: "a line starts with rack, device, face or back, not '{keyword}'",
+      message: "a line starts with rack, device, face, back or cable, not '{keyword}'",
     }
   }
 }

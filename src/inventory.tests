@@ -58,8 +58,9 @@ test "rows of sockets belong to the device above them" {
 
 test problem {
   "rack A height=1 depth=1\nface 1 lc" => "2: a row of sockets needs a device above it"
-  "shelf A"                            => "1: a line starts with rack, device, face or back, not 'shelf'"
+  "shelf A"                            => "1: a line starts with rack, device, face, back or cable, not 'shelf'"
   "device d at=1 height=1 depth=1"     => "1: a device needs a rack above it"
+  "cable C a:1 -> b:1"                 => "1: a cable needs a rack above it"
   "rack height=1 depth=1"              => "1: a rack needs a name before its settings"
   "rack A height=1"                    => "1: depth= is missing"
   "rack A height=1 height=2"           => "1: height is given twice"
@@ -88,6 +89,71 @@ test device_problem {
   "side=top"             => "2: side must be front or rear, not 'top'"
   "width=451"            => "2: width must be full, half, third or 1 to 450 mm, not '451'"
   "width=half align=226" => "2: align must be left, center, right or 0 to 225 mm, not '226'"
+}
+
+fn bundle(text: Str) -> Bundle {
+  parse("rack A height=9 depth=600\ncable {text}")[0].bundles[0]
+}
+
+test "a cable line has a label, and two sockets or two ranges" {
+  expect bundle("P  Patch  #1:5-8 -> Wall B/sw:1-4  # uplinks") == Bundle {
+    label: "P",
+    line: 2,
+    from: End { name: "Patch #1", socket: 5 },
+    to: End { name: "Wall B/sw", socket: 1 },
+    count: 4,
+  }
+
+  expect bundle("C1 sw:1 -> host:10000") is Bundle { to: End { socket: 10000, .. }, count: 1, .. }
+}
+
+test "a name in a cable line may have a colon or an arrow" {
+  Bundle { from, to, .. } = bundle("C in -> out:1 -> slot:2:3")
+  expect from == End { name: "in -> out", socket: 1 } and to == End { name: "slot:2", socket: 3 }
+}
+
+test "a cable line belongs to the rack above it, and may be among a device's rows" {
+  listings = parse(
+    "rack A height=1 depth=9\nrack B height=1 depth=9\ndevice d height=1 depth=9\ncable C d:1 -> d:2\nface 2 lc"
+  )
+  expect listings.map(listing => listing.bundles.size) == [0, 1]
+  expect listings[1].items[0].face.size == 1
+}
+
+test "any other cable line is a mistake of form" {
+  text = each(
+    "",
+    "C",
+    "a:1 -> b:1",
+    "C a:1",
+    "C a:1 ->",
+    "C -> b:1",
+    "C a:1 b:1",
+    "C a:1->b:1",
+    "C a -> b:1",
+    "C :1 -> b:1",
+    "C a: 1 -> b:1",
+    "C a:x -> b:1",
+    "C a:-1 -> b:1",
+    "C a:+1 -> b:1",
+    "C a:1- -> b:1",
+    "C a:1 -> b:1 red",
+    "C a:1 -> b:1 -> c:1",
+    "C a:2-1 -> b:2-1",
+    "C a:5-5 -> b:5-5",
+    "C a:1-2-3 -> b:1-2-3",
+    "C a:1,2 -> b:1,2",
+    "C a:1 -> b:99999999999999999999",
+  )
+  expect device_problem("\ncable {text}")
+    == "3: expected a label and two sockets or rising ranges such as C1 sw:1 -> host:3, not '{text}'"
+}
+
+test "a cable line's ranges have to be of one length" {
+  expect device_problem("\ncable P a:1-4 -> b:1-3")
+    == "3: cable 'P' has 4 sockets at one end, but 3 at the other"
+  expect device_problem("\ncable P a:1 -> b:1-2")
+    == "3: cable 'P' has 1 socket at one end, but 2 at the other"
 }
 
 type Width = Int where 1 <= it <= 450
