@@ -7,11 +7,12 @@ import ./placement { Refusal }
 import ./rack { Rack }
 import ./report
 import ./sheets
+import ./site { Site }
 
 // Nothing is saved unless the whole inventory was accepted, and no file is changed in any other
 // way.
-claim before io.save(_, _, _) { placement.racks_in returned _ }
-claim before io.make_folders(_, _) { placement.racks_in returned _ }
+claim before io.save(_, _, _) { placement.site_in returned _ }
+claim before io.make_folders(_, _) { placement.site_in returned _ }
 claim never uses files except [files.read, io.save, io.make_folders]
 
 // Draws front, rear and side views of equipment racks, down to each socket.
@@ -31,9 +32,9 @@ data Unreadable { cause: io.Error }
 
 fn complain(message: Str) { Log.line("racksheets: {system.unquoted_line(message)}") }
 
-fn read_racks(inventory: Path) -> List<Rack> {
+fn read_site(inventory: Path) -> Site {
   text = io.read_text(inventory) catch cause { fail Unreadable { cause } }
-  placement.racks_in(text)
+  placement.site_in(text)
 }
 
 // Console.print would end the program at a closed pipe, and leave old sheets among the new.
@@ -64,11 +65,11 @@ fn save_sheets(racks: [Rack], folder: Path, paper: Paper) {
 fn run(command: Command) {
   match command {
     :check(inventory) => {
-      reports = read_racks(inventory.path()).map(rack => report.text(rack))
+      reports = read_site(inventory.path()).racks.map(rack => report.text(rack))
       Console.print(reports.join("\n").trim_end())
     }
     :draw(inventory, options) =>
-      save_sheets(read_racks(inventory.path()), options.out.path(), options.paper)
+      save_sheets(read_site(inventory.path()).racks, options.out.path(), options.paper)
   }
 }
 

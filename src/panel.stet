@@ -161,3 +161,7 @@ pub fn Panels.new(face_rows: [Row], back_rows: [Row], order: Order) -> Panels {
 }
 
 pub fn Panels.blank() -> Panels { Panels { face: [], back: [] } }
+
+pub fn Panels.socket(self, number: Int) -> Socket? {
+  @face.get(number - 1) else @back.get(number - 1 - @face.size)
+}

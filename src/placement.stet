@@ -1,9 +1,11 @@
 // Puts the items of an inventory in their racks, or refuses it.
+import ./cabling
 import ./fitting { all_fit, choose_places, given_places, is_as_listed, is_one_crowded_out, is_open }
 import ./inventory { Item, Listing, Problem }
 import ./misfits { names_every_clash }
 import ./panel { Panels }
 import ./rack { Device, Rack }
+import ./site { Site }
 import ./wording { file_stem }
 
 pub data Refusal { problems: List<Problem> }
@@ -114,19 +116,20 @@ fn naming_problems(listings: [Listing]) -> List<Problem> {
   problems
 }
 
-// Reads an inventory. Fails with its first mistake of form, or else with all that doesn't fit.
-pub fn racks_in(text: Str) -> List<Rack> {
+// Reads an inventory. Fails with its first mistake of form, or else with all that doesn't fit
+// and every faulty cable.
+pub fn site_in(text: Str) -> Site {
   // No rack is left out, and each has just the devices that were listed for it.
   claim if succeeds {
     inventory.parse(text) returns listings
-      and result.size == listings.size
-      and every at, listing in listings { is_built_from(result[at], listing) }
+      and result.racks.size == listings.size
+      and every at, listing in listings { is_built_from(result.racks[at], listing) }
   }
 
   claim if inventory.parse(text) returns listings
       and not listings.is_empty()
       and every listing in listings { can_be_built(listing) } {
-    succeeds == have_own_files(listings)
+    succeeds == (have_own_files(listings) and cabling.connect(listings).problems.is_empty())
   }
 
   claim if fails refusal and inventory.parse(text) returns listings {
@@ -161,6 +164,8 @@ pub fn racks_in(text: Str) -> List<Rack> {
     racks.push(build(listing)) catch refusal { problems.extend(refusal.problems) }
   }
 
+  wiring = cabling.connect(listings)
+  problems.extend(wiring.problems)
   if not problems.is_empty() { fail Refusal { problems } }
-  racks
+  Site(racks, wiring.cables)
 }

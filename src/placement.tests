@@ -5,11 +5,11 @@ import ./wording { across_text, units_text }
 // Where each device of a 3U rack ends up, or else the problems.
 fn outcome(devices: [Str]) -> Text {
   text = "rack A height=3 depth=600\n" + devices.map(device => "device {device}").join("\n")
-  racks = racks_in(text) catch refusal {
+  accepted = site_in(text) catch refusal {
     return refusal.problems.map(problem => problem.message).join("; ")
   }
 
-  racks[0].devices
+  accepted.racks[0].devices
     .map(device => "{units_text(device.units)} {across_text(device.across)}")
     .join("; ")
 }
@@ -78,7 +78,7 @@ test "a device that finds no room takes none from the others" {
 
 test "a placed device has its sockets" {
   text = "rack A height=3 depth=600\ndevice a height=1 depth=50\nback 1 c14\nface 2 lc"
-  panels = racks_in(text)[0].devices[0].panels
+  panels = site_in(text).racks[0].devices[0].panels
   expect panels.face.map(socket => socket.number) == [1, 2]
   expect panels.back.map(socket => socket.number) == [3]
 }
@@ -112,7 +112,7 @@ test "two devices are said to clash exactly if they can't be put apart" (wanted:
   }
 
   var named = List<Text>()
-  _ = racks_in(text) catch refusal {
+  _ = site_in(text) catch refusal {
     for problem in refusal.problems {
       (pair, _) = problem.message.cut_text(" (line")
       if pair.contains("clashes") { named.push(pair) }

@@ -7,7 +7,7 @@ import ./rack { Device }
 import ./samples { Sketch }
 
 fn sheets_of(inventory: Str, paper: Paper) -> List<Sheet> {
-  draw(placement.racks_in(inventory)[0], paper)
+  draw(placement.site_in(inventory).racks[0], paper)
 }
 
 fn labels(sheet: Sheet) -> List<Label> {
@@ -182,12 +182,12 @@ test "every socket is numbered where it can be read, at any width or height" (
   paper: Paper,
 ) {
   set_time_limit(120s)
-  expect_every_socket_numbered(placement.racks_in(plans.plan_of(wishes).text())[0], paper)
+  expect_every_socket_numbered(placement.site_in(plans.plan_of(wishes).text()).racks[0], paper)
 }
 
 test "a panel that's too wide or too tall for one box is cut into parts" {
   rows = each("face 150 lc\n", "face 2 mains\n".repeat(80))
-  racks = placement.racks_in("rack A height=42 depth=600\ndevice a height=1 depth=90\n{rows}")
+  racks = placement.site_in("rack A height=42 depth=600\ndevice a height=1 depth=90\n{rows}").racks
   expect_every_socket_numbered(racks[0], each(Paper.all))
   expect labels(draw(racks[0], :a4)[0]).any(label => label.text.starts_with("A 1/"))
 }
@@ -198,7 +198,7 @@ test "boxes that don't fit go on further sheets" {
     inventory.add("device p{number} height=1 depth=90\nface 24 rj45\n")
   }
 
-  racks = placement.racks_in(inventory)
+  racks = placement.site_in(inventory).racks
   expect_every_socket_numbered(racks[0], :a4)
   sheets = draw(racks[0], :a4)
   expect sheets[1].file_name == "a-front-2.svg"
