@@ -3,6 +3,7 @@ import cli
 import io
 import system
 import ./page { Paper }
+import ./patch
 import ./placement { Refusal }
 import ./rack { Rack }
 import ./report
@@ -18,6 +19,7 @@ claim never uses files except [files.read, io.save, io.make_folders]
 // Draws front, rear and side views of equipment racks, down to each socket.
 type Command =
   | check(inventory: cli.File)              // name any clashes, or list the free spaces
+  | patch(inventory: cli.File)              // list each rack's cables, with their lengths
   | draw(inventory: cli.File, DrawOptions)  // save each rack's sheets as SVG files
 
 data DrawOptions {
@@ -68,6 +70,7 @@ fn run(command: Command) {
       reports = read_site(inventory.path()).racks.map(rack => report.text(rack))
       Console.print(reports.join("\n").trim_end())
     }
+    :patch(inventory) => Console.print(patch.text(read_site(inventory.path())))
     :draw(inventory, options) =>
       save_sheets(read_site(inventory.path()).racks, options.out.path(), options.paper)
   }

@@ -156,3 +156,176 @@ test "draw points out sheets that a rack no longer has, and leaves them alone" w
     expect read_file("out/a-rear-2.svg") == "old"
   })
 }
+
+test "patch lists each cable from both ends, in the order of the devices" with scenarios {
+  inventory = """
+    rack A height=12 depth=800
+    cable C1 sw:1 -> host:3
+    device host height=2 depth=720
+      face 2 usb
+      back 2 rj45, 2 c14
+    device pdu at=12 height=1 depth=100 side=rear
+      face 4 c13
+    device sw at=12 height=1 depth=300 order=columns
+      face 6 rj45
+      face 6 rj45
+      back 1 c14
+    cable PW1 pdu:2 -> sw:13
+    cable PW2 host:5 -> pdu:1
+    cable C2 sw:10 -> A/host:4
+    """
+  stdout = """
+    Rack A
+    C1  sw:1 (U12 front) -> host:3 (U1-2* rear)  2.0 m
+    C2  sw:10 (U12 front) -> host:4 (U1-2* rear)  2.0 m
+    PW1  sw:13 (U12 rear) -> pdu:2 (U12 rear)  1.0 m
+    PW2  pdu:1 (U12 rear) -> host:5 (U1-2* rear)  1.5 m
+    PW1  pdu:2 (U12 rear) -> sw:13 (U12 rear)  1.0 m
+    C1  host:3 (U1-2* rear) -> sw:1 (U12 front)  2.0 m
+    C2  host:4 (U1-2* rear) -> sw:10 (U12 front)  2.0 m
+    PW2  host:5 (U1-2* rear) -> pdu:1 (U12 rear)  1.5 m
+
+    """
+  with_inventory(inventory, () => { expect run_command("patch in") == CommandResult { stdout } })
+}
+
+test "patch spells out ranges, and names the rack of a far end" with scenarios {
+  inventory = """
+    rack Comms A height=6 depth=600
+    device Patch floor 1 at=6 height=1 depth=90
+      face 12 rj45
+    device sw at=5 height=1 depth=300
+      face 8 rj45, 2 sfp
+    cable P Patch floor 1:5-7 -> sw:1-3
+    cable UP sw:9-10 -> Wall B/sw:5-6  # the uplinks
+
+    rack Spare height=4 depth=600
+
+    rack Wall B height=4 depth=400
+    device sw at=2 height=1 depth=200 side=rear
+      face 4 rj45, 2 lc
+    """
+  stdout = """
+    Rack Comms A
+    P-5  Patch floor 1:5 (U6 front) -> sw:1 (U5 front)  1.0 m
+    P-6  Patch floor 1:6 (U6 front) -> sw:2 (U5 front)  1.0 m
+    P-7  Patch floor 1:7 (U6 front) -> sw:3 (U5 front)  1.0 m
+    P-5  sw:1 (U5 front) -> Patch floor 1:5 (U6 front)  1.0 m
+    P-6  sw:2 (U5 front) -> Patch floor 1:6 (U6 front)  1.0 m
+    P-7  sw:3 (U5 front) -> Patch floor 1:7 (U6 front)  1.0 m
+    UP-9  sw:9 (U5 front) -> Wall B/sw:5 (U2 rear)  between racks
+    UP-10  sw:10 (U5 front) -> Wall B/sw:6 (U2 rear)  between racks
+
+    Rack Spare
+    No cables.
+
+    Rack Wall B
+    UP-9  sw:5 (U2 rear) -> Comms A/sw:9 (U5 front)  between racks
+    UP-10  sw:6 (U2 rear) -> Comms A/sw:10 (U5 front)  between racks
+
+    """
+  with_inventory(inventory, () => { expect run_command("patch in") == CommandResult { stdout } })
+}
+
+test "a length is rounded up to a half metre, and one that's exact is left alone" with scenarios {
+  inventory = """
+    rack A height=4 depth=800
+    device a at=4 height=1 depth=460
+      face 3 rj45
+      back 1 other
+    device b at=3 height=1 depth=461
+      face 1 c14
+      back 1 console
+    cable loop a:2 -> a:3
+    cable exact a:4 -> b:1
+    cable over a:1 -> b:2
+    """
+  stdout = """
+    Rack A
+    over  a:1 (U4 front) -> b:2 (U3 rear)  1.5 m
+    loop  a:2 (U4 front) -> a:3 (U4 front)  0.5 m
+    loop  a:3 (U4 front) -> a:2 (U4 front)  0.5 m
+    exact  a:4 (U4 rear) -> b:1 (U3 front)  1.0 m
+    exact  b:1 (U3 front) -> a:4 (U4 rear)  1.0 m
+    over  b:2 (U3 rear) -> a:1 (U4 front)  1.5 m
+
+    """
+  with_inventory(inventory, () => { expect run_command("patch in") == CommandResult { stdout } })
+}
+
+fn expect_refused(inventory: Str, messages: [Str]) {
+  stderr = messages.map(message => "racksheets: {message}\n").join("")
+  with_inventory(inventory, () => {
+    for command in ["check in", "patch in", "draw in --out sheets"] {
+      expect run_command(command) == CommandResult { exit_code: 1, stderr }
+    }
+
+    expect read_file("sheets/a-front.svg") is none
+  })
+}
+
+test "every command refuses a socket that's booked twice" with scenarios {
+  inventory = """
+    rack A height=4 depth=600
+    device panel at=4 height=1 depth=90
+      face 8 rj45
+    device sw at=3 height=1 depth=300
+      face 8 rj45
+    cable P panel:1-4 -> sw:5-8
+    cable X panel:8 -> sw:7
+    """
+  expect_refused(inventory, ["line 7: cable 'X': sw:7 already has cable 'P-3' (line 6)"])
+}
+
+test "every command refuses a cable between two outlets" with scenarios {
+  inventory = """
+    rack A height=4 depth=600
+    device ups at=1 height=2 depth=500
+      back 2 c19, 1 c20
+    device pdu at=4 height=1 depth=100 side=rear
+      face 4 c13
+      back 1 c20
+    cable FEED ups:1 -> pdu:4
+    """
+  expect_refused(inventory, [
+    "line 7: cable 'FEED': ups:1 (c19) can't join pdu:4 (c13), since power goes from an outlet to an inlet",
+  ])
+}
+
+test "every command refuses a name that fits two devices" with scenarios {
+  inventory = """
+    rack A height=4 depth=600
+    device panel at=4 height=1 depth=90
+      face 8 rj45
+    device sw at=3 height=1 depth=300
+      face 8 rj45
+    device sw at=2 height=1 depth=300
+      face 8 rj45
+    cable WHICH panel:1 -> sw:1
+    """
+  expect_refused(inventory, [
+    "line 8: cable 'WHICH': 'sw' fits more than one device, on lines 4, 6",
+  ])
+}
+
+test "every command refuses a missing socket, along with a clash" with scenarios {
+  inventory = """
+    rack A height=4 depth=600
+    device panel at=4 height=1 depth=90
+      face 8 rj45
+    device sw at=3 height=1 depth=300
+      face 8 rj45
+    device shelf at=3 height=1 depth=200
+    cable NINTH panel:1 -> sw:9
+    """
+  expect_refused(inventory, [
+    "line 6: 'shelf' clashes with 'sw' (line 4) at U3: their widths overlap by 450 mm, and both are mounted at the front",
+    "line 7: cable 'NINTH': 'sw' has no socket 9, only 1-8",
+  ])
+}
+
+test "check prints the same with cables as without" with scenarios {
+  with_inventory("{fitting}\nface 1 c13, 1 c14\ncable C power:1 -> power:2", () => {
+    expect run_command("check in") == CommandResult { stdout: fitting_report }
+  })
+}

@@ -1,6 +1,6 @@
 // The lists about a rack, which go on its side sheet, and what the check command prints.
 import unicode
-import ./rack { Rack }
+import ./rack { Device, Rack }
 import ./space
 import ./view
 import ./wording { across_text, name_text, numbers_text, units_text }
@@ -27,10 +27,14 @@ pub const device_headings: List<Text> = [
   "Units", "Device", "Width", "Depth", "Mounted", "Front", "Rear",
 ]
 
+// Lists go from the top down, then from front to rear, and then from left to right.
+pub fn list_order(device: Device) -> (Int, Int, Int) {
+  (-device.units.end, Int(device.side), device.across.start)
+}
+
 // The devices from the top down, with the numbers of the sockets at each end of the rack.
 pub fn device_rows(rack: Rack) -> List<List<Text>> {
-  ordered =
-    rack.devices.sorted_by(device => (-device.units.end, Int(device.side), device.across.start))
+  ordered = rack.devices.sorted_by(device => list_order(device))
   ordered.map(device => [
     units_text(device.units),
     name_text(device),
