@@ -1,3 +1,4 @@
+import ./leads
 import ./placement
 
 const devices = """
@@ -100,4 +101,27 @@ test "a range may be as long as its devices allow, and an endless one is soon re
   cables = outcome("{text}cable P d:1-12000 -> d:12001-24000")
   expect cables.size == 12000 and cables.last() == "P-12000 0.0:12000 0.0:24000"
   expect outcome("{devices}cable P panel:1-99999999999 -> sw:1-99999999999").size < 20_000
+}
+
+test "just the cables that the model finds faulty are named, each at its line" (
+  wanted: leads.Wanted,
+  label_count: u8,
+) {
+  set_time_limit(120s)
+  var job = wanted.job(), expected = List<Text>()
+  first_line = job.text().count("\n") - job.leads.size + 1
+  for at in 0..job.leads.size {
+    job.leads[at].label = "L{at % (Int(label_count) + 1)}"
+    lead = job.leads[at]
+    if lead.is_faulty(job.leads[..at]) { expected.push("{first_line + at}: cable '{lead.label}'") }
+  }
+
+  var named = List<Text>()
+  _ = placement.site_in(job.text()) catch refusal {
+    for problem in refusal.problems {
+      named.push_unique("{problem.line}: {problem.message.cut(':').0}")
+    }
+  }
+
+  expect named == expected
 }
