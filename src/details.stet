@@ -12,6 +12,7 @@ import ./wording { name_text, place_text }
 pub data Subject {
   device: read Device,
   sockets: [Socket],
+  cabled: Set<Int>,  // The numbers of those that have a cable.
   obstacle: Obstacle,
   left: Int,       // Orders the panels of one level.
   pointer: Point,  // Where its leader line starts, at the edge of the rack.
@@ -150,7 +151,7 @@ fn draw(part: Part, box: Rect) -> List<Mark> {
   marks.push(:box(box, Style { stroke: accent, line_width: 0.3, corner: 1.5 }))
   marks.push(:box(face, device_style(device.side, false)))
   layout = plate.centered(part.sockets, part.scale, face.center())
-  marks.extend(plate.draw(device.name, part.sockets, layout, false, []).marks)
+  marks.extend(plate.draw(device.name, part.sockets, part.subject.cabled, layout, false, []).marks)
   marks + title(part, bar)
 }
 

@@ -64,7 +64,7 @@ fn share_face(frame: Frame, seen: Sighting, sockets: [Socket], showing: Rect) ->
 }
 
 // Nearer devices have to be painted after this, since it draws the covered parts too.
-pub fn draw(frame: Frame, seen: Sighting, sockets: [Socket]) -> Face {
+pub fn draw(frame: Frame, seen: Sighting, sockets: [Socket], cabled: Set<Int>) -> Face {
   part = widest_visible(seen)
     else return Face { marks: [], obstacle: if sockets.is_empty() { none } else { :hidden } }
 
@@ -84,7 +84,7 @@ pub fn draw(frame: Frame, seen: Sighting, sockets: [Socket]) -> Face {
 
   layout = plate.centered(sockets, scale_in(frame, sockets, rooms.sockets), rooms.sockets.center())
   covers = seen.covers.map(cover => frame.rect(cover)) + [name_rect]
-  drawn = plate.draw(seen.device.name, sockets, layout, seen.is_ghost, covers)
+  drawn = plate.draw(seen.device.name, sockets, cabled, layout, seen.is_ghost, covers)
   marks.extend(drawn.marks)
   if drawn.is_covered { marks.push(:box(name_rect, Style { fill: style.fill })) }
   marks.push(:label(name))

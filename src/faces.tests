@@ -6,7 +6,7 @@ fn front_face(devices: Str) -> Face {
   frame = Frame(racks[0].cabinet, :front, Rect { x: 0.0, y: 0.0, width: 116.0, height: 366.0 })
   sightings = view.look(racks[0], :front)
   seen = sightings.first_where(seen => seen.device.line == 2) else panic("no device")
-  draw(frame, seen, view.sockets_toward(seen.device, :front))
+  draw(frame, seen, view.sockets_toward(seen.device, :front), Set())
 }
 
 fn Face.numbers(self) -> List<Text> {

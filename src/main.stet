@@ -5,7 +5,6 @@ import system
 import ./page { Paper }
 import ./patch
 import ./placement { Refusal }
-import ./rack { Rack }
 import ./report
 import ./sheets
 import ./site { Site }
@@ -44,12 +43,12 @@ fn announce(file_name: Str) {
   io.write_stdout("{file_name}\n") catch io.Error { reason: :closed, .. } {}
 }
 
-fn save_sheets(racks: [Rack], folder: Path, paper: Paper) {
+fn save_sheets(site: Site, folder: Path, paper: Paper) {
   io.make_folders(folder)
   earlier = io.list_names(folder)
-  for rack in racks {
+  for at, rack in site.racks {
     var saved = Set<Text>()
-    for sheet in sheets.draw(rack, paper) {
+    for sheet in sheets.draw(site, at, paper) {
       io.save("{folder}/{sheet.file_name}", sheet.drawing.svg())
       announce(sheet.file_name)
       _ = saved.add(sheet.file_name)
@@ -72,7 +71,7 @@ fn run(command: Command) {
     }
     :patch(inventory) => Console.print(patch.text(read_site(inventory.path())))
     :draw(inventory, options) =>
-      save_sheets(read_site(inventory.path()).racks, options.out.path(), options.paper)
+      save_sheets(read_site(inventory.path()), options.out.path(), options.paper)
   }
 }
 

@@ -70,7 +70,7 @@ fn header(rack: Rack, from: Viewpoint, area: Rect, counter: Str) -> List<Mark> {
   ]
 }
 
-fn key(area: Rect) -> List<Mark> {
+fn key(area: Rect, has_cables: Bool) -> List<Mark> {
   rule_y = area.bottom() + 2.5
   rule = [Point { x: area.x, y: rule_y }, Point { x: area.right(), y: rule_y }]
   var marks: List<Mark> = [:line(rule, Style { stroke: rule_color })]
@@ -85,6 +85,15 @@ fn key(area: Rect) -> List<Mark> {
     marks.push(:box(Rect { x: at.x, y: at.y - 1.4, width: 5.0, height: 2.8 }, style))
     marks.push(:label(Label { text, at: Point { ..at, x: at.x + 6.0 }, size: 2.3 }))
     at.x += 10.0 + width_of(text, 2.3)
+  }
+
+  if has_cables {
+    text = "Socket with a cable"
+    marks.push(
+      plate.symbol(:rj45, Rect { x: at.x, y: at.y - 1.4, width: 3.0, height: 2.8 }, false, true)
+    )
+    marks.push(:label(Label { text, at: Point { ..at, x: at.x + 4.0 }, size: 2.3 }))
+    at.x += 8.0 + width_of(text, 2.3)
   }
 
   marks.push(:label(Label { text: "* Place chosen by the program", at, size: 2.3 }))
@@ -117,7 +126,7 @@ fn socket_key(rack: Rack, area: Rect) -> List<Mark> {
 }
 
 // What's between the title and the key of one sheet.
-pub data Content { from: Viewpoint, marks: List<Mark> }
+pub data Content { from: Viewpoint, marks: List<Mark>, has_cables: Bool = false }
 
 pub fn finish(paper: Paper, rack: Rack, content: Content, number: Int, count: Int) -> Drawing {
   area = body(paper, rack.cabinet)
@@ -127,7 +136,7 @@ pub fn finish(paper: Paper, rack: Rack, content: Content, number: Int, count: In
     height: area.bottom() + footer_height + margin,
     marks: header(rack, content.from, area, "Sheet {number} of {count}")
       + content.marks
-      + key(area)
+      + key(area, content.has_cables)
       + socket_key(rack, area),
   }
 }

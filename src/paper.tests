@@ -9,7 +9,7 @@ import ./sheets { Sheet }
 import ./view { Viewpoint }
 
 fn sheets_of(plan: Plan, paper: Paper) -> List<Sheet> {
-  sheets.draw(placement.site_in(plan.text()).racks[0], paper)
+  sheets.draw(placement.site_in(plan.text()), 0, paper)
 }
 
 fn is_near(a: F64, b: F64, tolerance: F64 = 0.001) -> Bool { (a - b).abs() <= tolerance }

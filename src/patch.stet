@@ -14,6 +14,11 @@ fn ends_in(site: Site, rack: Int) -> List<Cable> {
   )
 }
 
+// The sockets of this rack that have a cable, each as its device's line and its own number.
+pub fn cabled_sockets(site: Site, rack: Int) -> Set<(Int, Int)> {
+  Set.of(ends_in(site, rack).map(cable => (site.device(cable.from).line, cable.from.socket)))
+}
+
 // The end of the rack whose view shows the socket.
 fn facing(site: Site, plug: Plug) -> Side {
   device = site.device(plug)

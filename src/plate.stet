@@ -58,10 +58,12 @@ fn Layout.place(self, real: Rect) -> Rect {
   }
 }
 
-pub fn symbol(kind: Kind, rect: Rect, is_ghost: Bool) -> Mark {
+// A socket that has a cable is filled in, which shows without colour. Its pale outline keeps it
+// apart from its neighbours.
+pub fn symbol(kind: Kind, rect: Rect, is_ghost: Bool, has_cable: Bool = false) -> Mark {
   style = Style {
-    fill: kind.tint,
-    stroke: if is_ghost { "#98a1ad" } else { ink },
+    fill: if has_cable { ink } else { kind.tint },
+    stroke: if has_cable { kind.tint } else if is_ghost { "#98a1ad" } else { ink },
     line_width: min(rect.height / 16.0, 0.2),
   }
 
@@ -90,10 +92,12 @@ pub data Plate {
 }
 
 // The numbers are left out if they'd be too small to read.
-// `owner` is the device's name, and `covers` are the places that will be painted over.
+// `owner` is the device's name, `cabled` has the numbers of its sockets that have a cable, and
+// `covers` are the places that will be painted over.
 pub fn draw(
   owner: Str,
   sockets: [Socket],
+  cabled: Set<Int>,
   layout: Layout,
   is_ghost: Bool,
   covers: [Rect],
@@ -108,7 +112,8 @@ pub fn draw(
   for socket in sockets {
     kind = socket.position.kind
     rect = layout.place(real_rect(socket))
-    plate.marks.push(symbol(kind, rect, is_ghost))
+    has_cable = cabled.has(socket.number)
+    plate.marks.push(symbol(kind, rect, is_ghost, has_cable))
     if covers.any(cover => cover.overlaps(rect)) {
       plate.is_covered = true
     } else if size >= smallest_size {
@@ -117,7 +122,8 @@ pub fn draw(
         at: rect.at(0.5, if kind.outline is :jack { 0.45 } else { 0.5 }),
         size,
         anchor: :middle,
-        color: if is_ghost { faint_ink } else { ink },
+        color: if has_cable { kind.tint } else if is_ghost { faint_ink } else { ink },
+        is_bold: has_cable,
         tooltip: "{owner}: {kind.label} {socket.number}",
       }))
     }

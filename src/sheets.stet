@@ -4,9 +4,11 @@ import ./drawing { Drawing, Point, Rect }
 import ./elevation { Frame }
 import ./faces
 import ./page { Content, Paper }
+import ./patch
 import ./profile
 import ./rack { Cabinet, Rack, Side }
 import ./report
+import ./site { Site }
 import ./tables { Table }
 import ./view { Viewpoint }
 import ./wording { file_stem }
@@ -36,19 +38,27 @@ fn arrange(cabinet: Cabinet, from: Viewpoint, body: Rect) -> Arrangement {
   }
 }
 
-fn end_contents(rack: Rack, end: Side, body: Rect) -> List<Content> {
+fn end_contents(
+  rack: Rack,
+  cabled_sockets: Set<(Int, Int)>,
+  end: Side,
+  body: Rect,
+) -> List<Content> {
   from: Viewpoint = if end is :front { :front } else { :rear }
   Arrangement { frame, column } = arrange(rack.cabinet, from, body)
   var marks = frame.marks(rack, from), subjects = List<Subject>()
   for seen in view.look(rack, from) {
     sockets = view.sockets_toward(seen.device, end)
-    face = faces.draw(frame, seen, sockets)
+    numbers = sockets.map(socket => socket.number)
+    cabled = Set.of(numbers.filter(number => cabled_sockets.has((seen.device.line, number))))
+    face = faces.draw(frame, seen, sockets, cabled)
     marks.extend(face.marks)
     if face.obstacle is some(obstacle) {
       pointer = Point { x: frame.outside().right(), y: frame.rect(seen.outline).center().y }
       subjects.push(Subject {
         device: seen.device,
         sockets,
+        cabled,
         obstacle,
         left: seen.outline.run.start,
         pointer,
@@ -57,7 +67,8 @@ fn end_contents(rack: Rack, end: Side, body: Rect) -> List<Content> {
   }
 
   // Each sheet repeats the elevation, so that it can be used without the others.
-  details.pages(subjects, column).map(boxes => Content { from, marks: marks + boxes })
+  has_cables = not cabled_sockets.is_empty()
+  details.pages(subjects, column).map(boxes => Content { from, marks: marks + boxes, has_cables })
 }
 
 fn side_contents(rack: Rack, body: Rect) -> List<Content> {
@@ -93,11 +104,14 @@ pub fn is_further_sheet(rack: Rack, name: Str) -> Bool {
   Viewpoint.from_name(view_name) is not none and number.parse_digits(10) is not none
 }
 
-pub fn draw(rack: Rack, paper: Paper) -> List<Sheet> {
+// The sheets of the site's rack at this position.
+pub fn draw(site: Site, at: Int, paper: Paper) -> List<Sheet> {
+  rack = site.racks[at]
+  cabled_sockets = patch.cabled_sockets(site, at)
   body = page.body(paper, rack.cabinet)
   views = [
-    end_contents(rack, :front, body),
-    end_contents(rack, :rear, body),
+    end_contents(rack, cabled_sockets, :front, body),
+    end_contents(rack, cabled_sockets, :rear, body),
     side_contents(rack, body),
   ]
   count = views.sum(contents => contents.size)

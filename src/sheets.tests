@@ -1,4 +1,5 @@
 import ./drawing { Label, Mark }
+import ./leads { Job, Wanted }
 import ./lettering
 import ./panel { Group, Kind, Order, Panels, Row }
 import ./placement
@@ -7,7 +8,7 @@ import ./rack { Device }
 import ./samples { Sketch }
 
 fn sheets_of(inventory: Str, paper: Paper) -> List<Sheet> {
-  draw(placement.site_in(inventory).racks[0], paper)
+  draw(placement.site_in(inventory), 0, paper)
 }
 
 fn labels(sheet: Sheet) -> List<Label> {
@@ -116,7 +117,8 @@ fn showing_labels(sheet: Sheet) -> List<Label> {
 }
 
 // Checks that the sheets show just the rack's sockets, each one legibly and at its own end.
-fn expect_every_socket_numbered(rack: Rack, paper: Paper) {
+fn expect_every_socket_numbered(site: Site, paper: Paper) {
+  rack = site.racks[0]
   var expected = Set<(Viewpoint, Text, Text)>()
   for device in rack.devices {
     (near, far): (Viewpoint, Viewpoint) = if device.side is :front {
@@ -135,7 +137,7 @@ fn expect_every_socket_numbered(rack: Rack, paper: Paper) {
   }
 
   var printed = Set<(Viewpoint, Text, Text)>()
-  for sheet in draw(rack, paper) {
+  for sheet in draw(site, 0, paper) {
     showing = showing_labels(sheet)
     for at, label in showing {
       ink = inked(label)
@@ -174,7 +176,7 @@ test "every socket is numbered where it can be read" (
   }
 
   cabinet = Cabinet { ..samples.cabinet(), height: if is_tall { 48 } else { 6 } }
-  expect_every_socket_numbered(Rack(cabinet, devices), paper)
+  expect_every_socket_numbered(Site([Rack(cabinet, devices)], []), paper)
 }
 
 test "every socket is numbered where it can be read, at any width or height" (
@@ -182,14 +184,14 @@ test "every socket is numbered where it can be read, at any width or height" (
   paper: Paper,
 ) {
   set_time_limit(120s)
-  expect_every_socket_numbered(placement.site_in(plans.plan_of(wishes).text()).racks[0], paper)
+  expect_every_socket_numbered(placement.site_in(plans.plan_of(wishes).text()), paper)
 }
 
 test "a panel that's too wide or too tall for one box is cut into parts" {
   rows = each("face 150 lc\n", "face 2 mains\n".repeat(80))
-  racks = placement.site_in("rack A height=42 depth=600\ndevice a height=1 depth=90\n{rows}").racks
-  expect_every_socket_numbered(racks[0], each(Paper.all))
-  expect labels(draw(racks[0], :a4)[0]).any(label => label.text.starts_with("A 1/"))
+  site = placement.site_in("rack A height=42 depth=600\ndevice a height=1 depth=90\n{rows}")
+  expect_every_socket_numbered(site, each(Paper.all))
+  expect labels(draw(site, 0, :a4)[0]).any(label => label.text.starts_with("A 1/"))
 }
 
 test "boxes that don't fit go on further sheets" {
@@ -198,9 +200,9 @@ test "boxes that don't fit go on further sheets" {
     inventory.add("device p{number} height=1 depth=90\nface 24 rj45\n")
   }
 
-  racks = placement.site_in(inventory).racks
-  expect_every_socket_numbered(racks[0], :a4)
-  sheets = draw(racks[0], :a4)
+  site = placement.site_in(inventory)
+  expect_every_socket_numbered(site, :a4)
+  sheets = draw(site, 0, :a4)
   expect sheets[1].file_name == "a-front-2.svg"
   expect labels(sheets[1]).any(label => label.text.ends_with("Sheet 2 of {sheets.size}"))
 }
@@ -326,4 +328,92 @@ test "a device's name has a star wherever it's printed, if its place was chosen"
     whole = labels(sheet).map(label => label.text).filter(text => not text.contains("…"))
     expect whole.sum(text => text.count("*")) == 1 + whole.sum(text => text.count("d0"))
   }
+}
+
+// How bright a colour such as #ffdcb8 is in a black-and-white print, from 0 to 1.
+fn grey(color: Str) -> F64 {
+  parts = [1, 3, 5].map(at => F64(color[at..at + 2].parse_digits(16) else panic("not a colour")))
+  (0.3 * parts[0] + 0.59 * parts[1] + 0.11 * parts[2]) / 255.0
+}
+
+// A socket's symbol is a polygon, or a box with a thin line.
+fn socket_fill(mark: Mark) -> Text? {
+  match mark {
+    :polygon(_, style) => style.fill
+    :box(_, style) if style.stroke != "none" and style.line_width <= 0.2 => style.fill
+    else => none
+  }
+}
+
+fn is_dark_socket(mark: Mark) -> Bool {
+  socket_fill(mark) is some(fill) and fill != "none" and grey(fill) < 0.2
+}
+
+// Wherever a socket has its number, it's dark if it has a cable and pale if not, and the number is
+// the opposite.
+fn expect_true_marks(job: Job, paper: Paper) {
+  site = placement.site_in(job.text())
+  expect_every_socket_numbered(site, paper)
+  for rack in 0..job.plans.size {
+    ends = job.leads.flat_map(lead => [lead.from, lead.to].filter(jack => jack.rack == rack))
+    expected = Set.of(ends.map(jack => "{jack.entry.name}: {jack.kind.label} {jack.number}"))
+    var marked = Set<Text>()
+    for sheet in draw(site, rack, paper) {
+      marks = sheet.drawing.marks
+      for at, mark in marks {
+        :label(label) = mark else continue
+        tooltip = label.tooltip else continue
+        fill = grey(socket_fill(marks[at - 1]) else panic("{tooltip} isn't in a socket"))
+        if expected.has(tooltip) {
+          expect fill < 0.2 and grey(label.color) > 0.75
+          _ = marked.add(tooltip)
+        } else {
+          expect fill > 0.75 and grey(label.color) < 0.4
+        }
+      }
+
+      has_key = sheet.from is :front | :rear and not ends.is_empty()
+      expect (label_of(sheet, "Socket with a cable") is not none) == has_key
+      expect marks.any(mark => is_dark_socket(mark)) == has_key
+    }
+
+    expect marked == expected
+  }
+}
+
+test "the sheets of two busy racks mark just the sockets that have a cable" {
+  expect_true_marks(leads.busy(each(7, 42, 100)), each(Paper.all))
+}
+
+test "the sheets mark just the sockets that have a cable" (wanted: Wanted, paper: Paper) {
+  set_time_limit(120s)
+  expect_true_marks(wanted.job().without_faults(), paper)
+}
+
+test "a socket that's too small for its number is marked in the elevation and in its box" {
+  inventory = """
+    rack A height=42 depth=600
+    device core-switch at=9 height=1 depth=90
+      face 24 rj45
+      face 24 rj45
+    cable C core-switch:1-3 -> core-switch:46-48
+    """
+  sheet = sheets_of(inventory, :a4)[0]
+  expect socket_labels(sheet, "core-switch").size == 48
+  expect sheet.drawing.marks.count(mark => is_dark_socket(mark)) == 6 + 6 + 1  // One is the key.
+}
+
+test "a rack without a cable has the same sheets, whatever the others have" (
+  wanted: Wanted,
+  paper: Paper,
+) {
+  set_time_limit(120s)
+  job = wanted.job().without_faults()
+  in_first = Job {
+    ..job,
+    leads: job.leads.filter(lead => lead.from.rack == 0 and lead.to.rack == 0),
+  }
+
+  bare = placement.site_in(Job { ..job, leads: [] }.text())
+  expect draw(placement.site_in(in_first.text()), 1, paper) == draw(bare, 1, paper)
 }
