@@ -329,3 +329,40 @@ test "check prints the same with cables as without" with scenarios {
     expect run_command("check in") == CommandResult { stdout: fitting_report }
   })
 }
+
+test "draw saves a patch sheet for each rack with a cable end" with scenarios {
+  inventory = """
+    rack A height=4 depth=600
+    device panel at=4 height=1 depth=90
+      face 8 rj45
+    device sw at=3 height=1 depth=300
+      face 8 rj45
+    cable C1 panel:1 -> C/far:1
+    rack B height=2 depth=600
+    rack C height=2 depth=600
+    device far at=1 height=1 depth=200
+      face 2 rj45
+    """
+  stdout = "a-front.svg\na-rear.svg\na-side.svg\na-patch.svg\nb-front.svg\nb-rear.svg\nb-side.svg\nc-front.svg\nc-rear.svg\nc-side.svg\nc-patch.svg\n"
+  with_inventory(inventory, () => {
+    expect run_command("draw in --out sheets") == CommandResult { stdout }
+    svg = read_file("sheets/c-patch.svg") else panic("no sheet")
+    expect svg.contains("<title>C, patch list</title>") and svg.contains(">A/panel:1 (U4 front)<")
+  })
+}
+
+test "draw points out patch sheets that a rack no longer has, even its first" with scenarios {
+  with_inventory("{fitting}\nface 2 lc\ncable C power:1 -> power:2", () => {
+    expect run_command("draw in -o out").exit_code == 0
+    for name in ["a-patch-2.svg", "a-patch-front.svg", "b-patch.svg"] {
+      write_file("out/{name}", "old")
+    }
+
+    second = "racksheets: a-patch-2.svg is left from an earlier run, and is out of date\n"
+    expect run_command("draw in -o out").stderr == second
+    write_file("in", fitting)
+    expect run_command("draw in -o out").stderr
+      == "{second}racksheets: a-patch.svg is left from an earlier run, and is out of date\n"
+    expect read_file("out/a-patch.svg") is not none
+  })
+}

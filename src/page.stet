@@ -19,17 +19,21 @@ const margin = 10.0
 const header_height = 19.0
 const footer_height = 15.0
 
-// The part of a sheet between its title and its key. It runs past the end of the paper for a rack
-// that's too tall to be read otherwise.
-pub fn body(paper: Paper, cabinet: Cabinet) -> Rect {
-  usual = paper.height - 2.0 * margin - header_height - footer_height
-  least = F64(cabinet.height) * elevation.smallest_unit_height + 2.0 * elevation.cap_height
+// The part of a sheet between its title and its key.
+pub fn usual_body(paper: Paper) -> Rect {
   Rect {
     x: margin,
     y: margin + header_height,
     width: paper.width - 2.0 * margin,
-    height: max(usual, least),
+    height: paper.height - 2.0 * margin - header_height - footer_height,
   }
+}
+
+// A view's body runs past the end of the paper for a rack that's too tall to be read otherwise.
+pub fn body(paper: Paper, cabinet: Cabinet) -> Rect {
+  usual = usual_body(paper)
+  least = F64(cabinet.height) * elevation.smallest_unit_height + 2.0 * elevation.cap_height
+  Rect { ..usual, height: max(usual.height, least) }
 }
 
 table explanation(from: Viewpoint) -> Str {
@@ -38,10 +42,32 @@ table explanation(from: Viewpoint) -> Str {
   :side  => "As seen from the right-hand side"
 }
 
-fn header(rack: Rack, from: Viewpoint, area: Rect, counter: Str) -> List<Mark> {
-  left = Point { x: area.x, y: margin + 4.0 }
+// What a sheet is called, in its title and its file's name. A patch list has no viewpoint.
+pub fn topic(from: Viewpoint?) -> Text {
+  if from is some(viewpoint) { viewpoint.name } else { "patch" }
+}
+
+const heading_size = 9.0
+
+// The rack's name, as the top of a sheet has it.
+pub fn heading(rack: Rack, area: Rect) -> Label {
+  at = Point { x: area.x, y: margin + 4.0 }
+  fitted(
+    Label { text: rack.cabinet.name, at, size: heading_size, is_bold: true },
+    area.width - 50.0,
+  )
+}
+
+fn header(rack: Rack, from: Viewpoint?, area: Rect, counter: Str) -> List<Mark> {
+  name = heading(rack, area)
+  left = name.at
   right = Point { ..left, x: area.right() }
-  name = Label { text: rack.cabinet.name, at: left, size: 9.0, is_bold: true }
+  about = if from is some(viewpoint) {
+    explanation(viewpoint)
+  } else {
+    "Each cable is listed from both ends"
+  }
+
   summary = "{rack.cabinet.depth} mm deep  ·  {report.tally_text(rack)}"
   small = Label {
     text: summary,
@@ -52,15 +78,21 @@ fn header(rack: Rack, from: Viewpoint, area: Rect, counter: Str) -> List<Mark> {
 
   note = Label {
     ..small,
-    text: "{explanation(from)}  ·  {counter}",
+    text: "{about}  ·  {counter}",
     at: Point { ..small.at, x: right.x },
     anchor: :end,
   }
 
   rule_y = area.y - 3.5
   [
-    :label(fitted(name, area.width - 50.0)),
-    :label(Label { ..name, text: from.name.upper_ascii(), at: right, anchor: :end }),
+    :label(name),
+    :label(Label {
+      ..name,
+      text: topic(from).upper_ascii(),
+      at: right,
+      size: heading_size,
+      anchor: :end,
+    }),
     :label(fitted(small, area.width * 0.45)),
     :label(fitted(note, area.width * 0.53)),
     :line([Point { ..left, y: rule_y }, Point { ..right, y: rule_y }], Style {
@@ -70,7 +102,8 @@ fn header(rack: Rack, from: Viewpoint, area: Rect, counter: Str) -> List<Mark> {
   ]
 }
 
-fn key(area: Rect, has_cables: Bool) -> List<Mark> {
+// A patch list needs only the note on stars.
+fn key(area: Rect, content: Content) -> List<Mark> {
   rule_y = area.bottom() + 2.5
   rule = [Point { x: area.x, y: rule_y }, Point { x: area.right(), y: rule_y }]
   var marks: List<Mark> = [:line(rule, Style { stroke: rule_color })]
@@ -81,13 +114,13 @@ fn key(area: Rect, has_cables: Bool) -> List<Mark> {
     ("Free unit", Style { fill: elevation.free_fill, stroke: rule_color }),
   ]
   var at = Point { x: area.x, y: rule_y + 3.0 }
-  for (text, style) in entries {
+  for (text, style) in entries.filter(_ => content.from is not none) {
     marks.push(:box(Rect { x: at.x, y: at.y - 1.4, width: 5.0, height: 2.8 }, style))
     marks.push(:label(Label { text, at: Point { ..at, x: at.x + 6.0 }, size: 2.3 }))
     at.x += 10.0 + width_of(text, 2.3)
   }
 
-  if has_cables {
+  if content.has_marked_sockets {
     text = "Socket with a cable"
     marks.push(
       plate.symbol(:rj45, Rect { x: at.x, y: at.y - 1.4, width: 3.0, height: 2.8 }, false, true)
@@ -126,17 +159,18 @@ fn socket_key(rack: Rack, area: Rect) -> List<Mark> {
 }
 
 // What's between the title and the key of one sheet.
-pub data Content { from: Viewpoint, marks: List<Mark>, has_cables: Bool = false }
+pub data Content { from: Viewpoint?, marks: List<Mark>, has_marked_sockets: Bool = false }
 
 pub fn finish(paper: Paper, rack: Rack, content: Content, number: Int, count: Int) -> Drawing {
-  area = body(paper, rack.cabinet)
+  is_view = content.from is not none
+  area = if is_view { body(paper, rack.cabinet) } else { usual_body(paper) }
   Drawing {
-    title: "{rack.cabinet.name}, {content.from.name} view",
+    title: "{rack.cabinet.name}, {topic(content.from)} {if is_view { "view" } else { "list" }}",
     width: paper.width,
     height: area.bottom() + footer_height + margin,
     marks: header(rack, content.from, area, "Sheet {number} of {count}")
       + content.marks
-      + key(area, content.has_cables)
-      + socket_key(rack, area),
+      + key(area, content)
+      + if is_view { socket_key(rack, area) } else { [] },
   }
 }

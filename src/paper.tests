@@ -32,7 +32,8 @@ fn page_of(plan: Plan, sheet: Sheet) -> Page {
   boxes = marks.filter_map(mark => if mark is :box(rect, style) { (rect, style) } else { none })
   (opening, _) = boxes.first_where(((_, style)) => style.fill == "#ffffff") else panic("no rack")
   labels = marks.filter_map(mark => if mark is :label(label) { label } else { none })
-  Page { plan, from: sheet.from, opening, boxes, labels }
+  from = sheet.from else panic("a plan has no cables")
+  Page { plan, from, opening, boxes, labels }
 }
 
 fn Page.unit_height(self) -> F64 { @opening.height / F64(@plan.height) }
@@ -170,10 +171,10 @@ fn expect_true_sheets(plan: Plan, paper: Paper) {
   drawn = sheets_of(plan, paper)
   expect Viewpoint.all.all(from => drawn.any(sheet => sheet.file_name == "a-{from.name}.svg"))
   for sheet in drawn {
-    expect sheet.file_name.starts_with("a-{sheet.from.name}")
     page = page_of(plan, sheet)
+    expect sheet.file_name.starts_with("a-{page.from.name}")
     expect page.labels.any(
-      label => label.text == sheet.from.name.upper_ascii() and label.size == 9.0
+      label => label.text == page.from.name.upper_ascii() and label.size == 9.0
     )
     expect_true_frame(page)
     expect_true_boxes(page)
@@ -296,7 +297,7 @@ fn expect_true_ranges(page: Page) {
 fn expect_sockets_in_place(plan: Plan, paper: Paper) {
   for sheet in sheets_of(plan, paper) {
     page = page_of(plan, sheet)
-    match sheet.from {
+    match page.from {
       :front => expect_true_sockets(page, numbered_in(sheet.drawing.marks), :front)
       :rear => expect_true_sockets(page, numbered_in(sheet.drawing.marks), :rear)
       :side => expect_true_ranges(page)

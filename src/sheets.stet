@@ -13,7 +13,8 @@ import ./tables { Table }
 import ./view { Viewpoint }
 import ./wording { file_stem }
 
-pub data Sheet { file_name: Text, from: Viewpoint, drawing: Drawing }
+// A sheet of the patch list has no viewpoint.
+pub data Sheet { file_name: Text, from: Viewpoint?, drawing: Drawing }
 
 const gutter = 11.0
 
@@ -67,8 +68,9 @@ fn end_contents(
   }
 
   // Each sheet repeats the elevation, so that it can be used without the others.
-  has_cables = not cabled_sockets.is_empty()
-  details.pages(subjects, column).map(boxes => Content { from, marks: marks + boxes, has_cables })
+  has_marked_sockets = not cabled_sockets.is_empty()
+  details.pages(subjects, column)
+    .map(boxes => Content { from, marks: marks + boxes, has_marked_sockets })
 }
 
 fn side_contents(rack: Rack, body: Rect) -> List<Content> {
@@ -90,18 +92,39 @@ fn side_contents(rack: Rack, body: Rect) -> List<Content> {
   tables.pages(lists, column).map(listed => Content { from: :side, marks: marks + listed })
 }
 
-// The sheets of one view are numbered from the second on, as in a1-front.svg and a1-front-2.svg.
-fn file_name(rack: Rack, from: Viewpoint, number: Int) -> Text {
-  suffix = if number == 1 { "" } else { "-{number}" }
-  "{file_stem(rack.cabinet.name)}-{from.name}{suffix}.svg"
+fn patch_contents(rack: Rack, lines: [patch.Line], body: Rect) -> List<Content> {
+  if lines.is_empty() { return [] }
+  name = rack.cabinet.name
+  var lists = List<Table>()
+  if page.heading(rack, body).text != name {
+    lists.push(Table { title: "Rack", headings: ["Full name"], rows: [[name]] })
+  }
+
+  lists.push(Table {
+    title: "Cables",
+    headings: ["Label", "From", "To", "Length"],
+    rows: lines.map(line => [line.label, line.near, line.far, line.length]),
+    has_tick_boxes: true,
+  })
+
+  tables.pages(lists, body).map(marks => Content { from: none, marks })
 }
 
-// Whether this is the name of a second or later sheet of one of the rack's views.
+// The sheets of one view are numbered from the second on, as in a1-front.svg and a1-front-2.svg.
+fn file_name(rack: Rack, from: Viewpoint?, number: Int) -> Text {
+  suffix = if number == 1 { "" } else { "-{number}" }
+  "{file_stem(rack.cabinet.name)}-{page.topic(from)}{suffix}.svg"
+}
+
+// Whether this is the name of a sheet that the rack may or may not need: a second or later one of a
+// view, or any of its patch list.
 pub fn is_further_sheet(rack: Rack, name: Str) -> Bool {
   rest =
     name.strip_prefix("{file_stem(rack.cabinet.name)}-")?.strip_suffix(".svg") else return false
-  (view_name, some(number)) = rest.cut('-') else return false
-  Viewpoint.from_name(view_name) is not none and number.parse_digits(10) is not none
+  (topic, suffix) = rest.cut('-')
+  is_patch = topic == page.topic(none)
+  number = suffix else return is_patch
+  (is_patch or Viewpoint.from_name(topic) is not none) and number.parse_digits(10) is not none
 }
 
 // The sheets of the site's rack at this position.
@@ -113,6 +136,7 @@ pub fn draw(site: Site, at: Int, paper: Paper) -> List<Sheet> {
     end_contents(rack, cabled_sockets, :front, body),
     end_contents(rack, cabled_sockets, :rear, body),
     side_contents(rack, body),
+    patch_contents(rack, patch.lines(site, at), page.usual_body(paper)),
   ]
   count = views.sum(contents => contents.size)
   var sheets = List<Sheet>()

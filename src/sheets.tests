@@ -119,7 +119,7 @@ fn showing_labels(sheet: Sheet) -> List<Label> {
 // Checks that the sheets show just the rack's sockets, each one legibly and at its own end.
 fn expect_every_socket_numbered(site: Site, paper: Paper) {
   rack = site.racks[0]
-  var expected = Set<(Viewpoint, Text, Text)>()
+  var expected = Set<(Viewpoint?, Text, Text)>()
   for device in rack.devices {
     (near, far): (Viewpoint, Viewpoint) = if device.side is :front {
       (:front, :rear)
@@ -136,7 +136,7 @@ fn expect_every_socket_numbered(site: Site, paper: Paper) {
     }
   }
 
-  var printed = Set<(Viewpoint, Text, Text)>()
+  var printed = Set<(Viewpoint?, Text, Text)>()
   for sheet in draw(site, 0, paper) {
     showing = showing_labels(sheet)
     for at, label in showing {
@@ -208,7 +208,7 @@ test "boxes that don't fit go on further sheets" {
 }
 
 fn side_sheet(inventory: Str) -> Sheet {
-  sheets_of(inventory, :a3).first_where(sheet => sheet.from is :side) else panic("no side view")
+  sheets_of(inventory, :a3).first_where(sheet => sheet.from == :side) else panic("no side view")
 }
 
 test "the side view has the front on the left, and says what a device hides" {
@@ -226,7 +226,7 @@ test "the side view has the numbers of the sockets at each end" {
 
 // The lines of the tables on the side sheets. Nothing else there is set in their size of type.
 fn table_lines(sheets: [Sheet]) -> List<Text> {
-  sheets.filter(sheet => sheet.from is :side).flat_map(sheet => {
+  sheets.filter(sheet => sheet.from == :side).flat_map(sheet => {
     cells = labels(sheet).filter(label => label.size == 2.5)
     cells.chunks_by(label => label.at.y).map(line => line.map(label => label.text).join(" | "))
   })
@@ -372,7 +372,7 @@ fn expect_true_marks(job: Job, paper: Paper) {
         }
       }
 
-      has_key = sheet.from is :front | :rear and not ends.is_empty()
+      has_key = sheet.from is some(:front | :rear) and not ends.is_empty()
       expect (label_of(sheet, "Socket with a cable") is not none) == has_key
       expect marks.any(mark => is_dark_socket(mark)) == has_key
     }
@@ -416,4 +416,90 @@ test "a rack without a cable has the same sheets, whatever the others have" (
 
   bare = placement.site_in(Job { ..job, leads: [] }.text())
   expect draw(placement.site_in(in_first.text()), 1, paper) == draw(bare, 1, paper)
+}
+
+// Reads the rows back from the patch sheets. Each starts at a box, and its cells are in the columns
+// of the headings. On the way, it checks that nothing is off the paper or on top of anything else.
+fn ticked_rows(sheets: [Sheet], paper: Paper) -> List<List<Text>> {
+  var rows = List<List<Text>>()
+  for sheet in sheets.filter(sheet => sheet.from is none) {
+    expect sheet.drawing.width == paper.width
+      and (sheet.drawing.height - paper.height).abs() < 0.001
+    var columns = List<F64>(), used = List<Rect>(), is_in_list = false
+    for mark in sheet.drawing.marks {
+      if mark is :box(box, style) {
+        expect style.fill == "none" and box.width >= 3.0 and box.height >= 3.0
+        rows.push(["", "", "", ""])
+        used.push(box)
+      }
+
+      :label(label) = mark else continue
+      expect label.size >= 2.0
+      used.push(inked(label))
+      is_in_list = is_in_list or label.text.starts_with("Cables")
+      if not is_in_list or label.size != 2.5 { continue }
+      if label.is_bold {
+        columns.push(label.at.x)
+      } else {
+        rows[rows.size - 1][columns.find(label.at.x) else panic("not in a column")].add(label.text)
+      }
+    }
+
+    for at, rect in used {
+      expect rect.x >= 9.9 and rect.right() <= paper.width - 9.9
+      expect rect.y >= 9.9 and rect.bottom() <= paper.height - 9.9
+      expect not used[..at].any(other => other.overlaps(rect))
+    }
+  }
+
+  rows
+}
+
+test "the patch sheets have the rack's list, with a box on each line" (
+  wanted: Wanted,
+  paper: Paper,
+) {
+  set_time_limit(120s)
+  job = wanted.job().without_faults()
+  site = placement.site_in(job.text())
+  for rack in 0..job.plans.size {
+    sheets = draw(site, rack, paper)
+    expect ticked_rows(sheets, paper) == job.rows(rack)
+    expect sheets.any(sheet => sheet.from is none) == not job.rows(rack).is_empty()
+  }
+}
+
+test "a long patch list goes on further sheets that fit the paper, even if the rack doesn't" {
+  paper = each(Paper.all)
+  sheets = sheets_of(
+    "rack A height=100 depth=600\ndevice a height=1 depth=90\nface 100 lc\ncable P a:1-50 -> a:51-100",
+    paper,
+  )
+  expect ticked_rows(sheets, paper).map(row => row[1])
+    == List.filled_by(100, at => "a:{at + 1} (U1* front)")
+
+  first = sheets.find_where(sheet => sheet.from is none) else panic("no patch sheet")
+  expect sheets[first - 1..first + 2].map(sheet => sheet.file_name)
+    == ["a-side.svg", "a-patch.svg", "a-patch-2.svg"]
+  expect labels(sheets[first])
+    .any(label => label.text.ends_with("Sheet {first + 1} of {sheets.size}"))
+}
+
+test "a patch sheet cuts nothing short, even a row that's longer than the paper" {
+  paper = each(Paper.a4, :letter)
+  (rack, label) = ("Row W ".repeat(35) + "1", "W".repeat(90))
+  device = "core switch ".repeat(each(9, 400)) + "1"
+  inventory = """
+    rack {rack} height=1 depth=600
+    device {device} at=1 height=1 depth=90
+      face 2 lc
+    cable {label} {device}:1 -> {device}:2
+    """
+  sheets = sheets_of(inventory, paper)
+  (first, second) = ("{device}:1 (U1 front)", "{device}:2 (U1 front)")
+  expect ticked_rows(sheets, paper)
+    == [[label, first, second, "0.5 m"], [label, second, first, "0.5 m"]]
+
+  sheet = sheets.first_where(sheet => sheet.from is none) else panic("no patch sheet")
+  expect labels(sheet).map(printed => printed.text).join("").contains(rack)
 }
