@@ -60,6 +60,21 @@ device UPS             at=1  height=3 depth=680
 # No level is given for this one, so it goes in the lowest place with room.
 device Battery pack    height=3 depth=680
 
+# A range makes a cable for each pair: here F1-1 to F1-8.
+cable F1    Patch floor 1:1-8 -> core-sw-1:1-8
+cable F2    Patch floor 2:1-4 -> core-sw-1:25-28
+cable WAN   ISP modem:2       -> firewall-a:1
+cable LTE   LTE backup:3      -> firewall-b:1
+cable LAN-A firewall-a:2      -> core-sw-1:47
+cable LAN-B firewall-b:2      -> core-sw-1:48
+cable VM1   vm-host-1:8-9     -> Server patch:1-2
+cable SAS1  vm-host-1:6       -> Disk shelf:1
+cable PW1   Top PDU:1-2       -> core-sw-1:55-56
+cable FEED  UPS:5             -> Top PDU:25
+
+# An end in another rack is RACK/DEVICE.
+cable UP    core-sw-1:49-50   -> Wall B/access-sw-3:25-26
+
 rack Wall B height=9 depth=400
 
 device Patch floor 3   at=9 height=1 depth=90
@@ -72,3 +87,7 @@ device Door controller at=5 height=2 depth=150 width=half align=right
   face 4 rj45, 1 serial
 device Power strip     at=1 height=1 depth=60
   face 8 mains
+
+cable F3    Patch floor 3:1-6 -> access-sw-3:1-6
+cable DOOR  Door controller:1 -> access-sw-3:24
+cable PW2   Power strip:1     -> access-sw-3:29

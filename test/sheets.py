@@ -1,7 +1,9 @@
 #!/usr/bin/env python3
 """Draws the example and some very large inventories with the built program, $PROGRAM, and reads
-the SVG files back to check that every socket has its number and every device has its box."""
+the SVG files back to check that every socket has its number, every device has its box, and every
+cable is listed and marked at both ends."""
 import os
+import re
 import subprocess
 import xml.etree.ElementTree as xml
 from pathlib import Path
@@ -83,10 +85,44 @@ def check_boxes(paper):
         assert sorted(measured) == boxes, f"{view} on {paper}: {measured}"
 
 
+def check_cables(name, inventory, paper, count):
+    """Compares what patch prints with the ticked rows and the dark sockets of the sheets."""
+    draw(name, inventory, paper)
+    printed = subprocess.check_output([os.environ["PROGRAM"], "patch", "inventory.txt"], text=True)
+    pattern = r"^(\S+)  ((.+):(\d+) \(\S+ (\w+)\)) -> (.+)  (.+)$"
+    by_label = {}
+    for listing in printed.split("\n\n"):
+        rack = listing.splitlines()[0].removeprefix("Rack ")
+        lines = re.findall(pattern, listing, re.MULTILINE)
+        for label, near, _, _, _, far, length in lines:
+            ends = (f"{rack}/{near}", far if "/" in far else f"{rack}/{far}")
+            by_label.setdefault(label, []).append((ends, length))
+
+        stem = rack.lower().replace(" ", "-")
+        rows, marked = [], set()
+        for path in Path(name).glob(f"{stem}-*.svg"):
+            marks = list(xml.parse(path).getroot())
+            view = marks[0].text.split()[-2]
+            for at, mark in enumerate(marks):
+                if view == "patch" and mark.tag == SVG + "rect" and mark.get("fill") == "none":
+                    rows.append(tuple(cell.text for cell in marks[at + 1 : at + 5]))
+                tooltip = mark.find(SVG + "title")
+                if tooltip is not None and marks[at - 1].get("fill") == "#1c2430":
+                    marked.add((tooltip.text.rpartition(": ")[0], tooltip.tail, view))
+
+        assert sorted(rows) == sorted(line[:2] + line[5:] for line in lines), f"{name}: {rack}"
+        assert marked == {line[2:5] for line in lines}, f"{name}: {rack}"
+
+    assert len(by_label) == count, f"{name} lists {len(by_label)} cables"
+    for label, [(ends, length), other] in by_label.items():
+        assert other == (ends[::-1], length), f"{name}: {label}"
+
+
 example = (Path(__file__).parent.parent / "examples" / "office.txt").read_text(encoding="utf-8")
 for paper in ["a3", "a4", "letter", "tabloid"]:
     check(f"example-{paper}", example, paper)
     check_boxes(paper)
+    check_cables(f"cables-{paper}", example, paper, 32)
 
 check("markup", "rack <A> height=1 depth=1\ndevice <i>&\"' height=1 depth=1\nface 3 usb", "a4")
 check("longest-row", "rack A height=1 depth=9\ndevice a height=1 depth=9\nface 9999 lc", "letter")
@@ -94,3 +130,10 @@ tallest = "".join(
     f"device d{unit} at={unit} height=1 depth={unit}\nface 2 rj45\n" for unit in range(1, 10000, 7)
 )
 check("tallest", "rack A height=9999 depth=9999\n" + tallest, "a3")
+
+longest_range = """rack A height=1 depth=9
+    device a height=1 depth=9
+    face 9999 lc
+    back 9999 lc
+    cable P a:1-9999 -> a:10000-19998"""
+check_cables("longest-range", longest_range, "letter", 9999)
