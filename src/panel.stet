@@ -66,7 +66,7 @@ spec fn are_in_order(places: [Position], order: Order) -> Bool {
   }
 }
 
-spec fn socket_count(rows: [Row]) -> Int { rows.sum(row => kinds_in(row.groups).size) }
+pub spec fn socket_count(rows: [Row]) -> Int { rows.sum(row => kinds_in(row.groups).size) }
 
 // There are as many sockets as the rows list, each has the kind that's listed for its row and
 // column, and they're strictly in order. So every listed socket is there once.
@@ -163,5 +163,8 @@ pub fn Panels.new(face_rows: [Row], back_rows: [Row], order: Order) -> Panels {
 pub fn Panels.blank() -> Panels { Panels { face: [], back: [] } }
 
 pub fn Panels.socket(self, number: Int) -> Socket? {
+  claim (result is not none) == (1 <= number <= @face.size + @back.size)
+  claim if result is some(socket) { socket.number == number }
+
   @face.get(number - 1) else @back.get(number - 1 - @face.size)
 }

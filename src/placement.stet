@@ -126,6 +126,10 @@ pub fn site_in(text: Str) -> Site {
       and every at, listing in listings { is_built_from(result.racks[at], listing) }
   }
 
+  claim if succeeds {
+    inventory.parse(text) returns listings and cabling.are_the_cables(result.cables, listings)
+  }
+
   claim if inventory.parse(text) returns listings
       and not listings.is_empty()
       and every listing in listings { can_be_built(listing) } {
