@@ -7,6 +7,23 @@ import ./wording { units_text }
 // The cables that have an end in this rack, each turned so that it's from that end. One that stays
 // in the rack is there both ways round.
 fn ends_in(site: Site, rack: Int) -> List<Cable> {
+  claim every cable in site.cables {
+    (cable.from.rack != rack or result.has(cable))
+      and (cable.to.rack != rack or result.has(cable.reversed()))
+  }
+
+  claim every end in result {
+    end.from.rack == rack and any cable in site.cables {
+      end.label == cable.label
+        and ((end.from == cable.from and end.to == cable.to)
+          or (end.from == cable.to and end.to == cable.from))
+    }
+  }
+
+  claim result.size
+    == site.cables.count(cable => cable.from.rack == rack)
+      + site.cables.count(cable => cable.to.rack == rack)
+
   starting = site.cables.filter(cable => cable.from.rack == rack)
   ending = site.cables.filter(cable => cable.to.rack == rack).map(cable => cable.reversed())
   (starting + ending).sorted_by(
@@ -14,8 +31,20 @@ fn ends_in(site: Site, rack: Int) -> List<Cable> {
   )
 }
 
+spec fn is_at(site: Site, plug: Plug, rack: Int, line: Int, number: Int) -> Bool {
+  plug.rack == rack and site.device(plug).line == line and plug.socket == number
+}
+
 // The sockets of this rack that have a cable, each as its device's line and its own number.
 pub fn cabled_sockets(site: Site, rack: Int) -> Set<(Int, Int)> {
+  claim every line: Int {
+    every number: Int {
+      result.has((line, number)) == any cable in site.cables {
+        is_at(site, cable.from, rack, line, number) or is_at(site, cable.to, rack, line, number)
+      }
+    }
+  }
+
   Set.of(ends_in(site, rack).map(cable => (site.device(cable.from).line, cable.from.socket)))
 }
 
@@ -32,17 +61,42 @@ fn panel_depth(site: Site, plug: Plug) -> Int {
   if facing(site, plug) is :front { along.start } else { along.end }
 }
 
+// A face is at the rails that hold its device, and a back is the device's depth in from those.
+spec fn from_front(site: Site, plug: Plug) -> Int {
+  device = site.device(plug)
+  inward = if plug.socket <= device.panels.face.size { 0 } else { device.depth }
+  if device.side is :front { inward } else { site.racks[plug.rack].cabinet.depth - inward }
+}
+
+spec fn needed_millimetres(site: Site, a: Plug, b: Plug) -> Int {
+  lowest = min(site.device(a).units.start, site.device(b).units.start)
+  highest = max(site.device(a).units.end - 1, site.device(b).units.end - 1)
+  (near, far) = (from_front(site, a), from_front(site, b))
+  45 * (highest - lowest + 1) + max(near - far, far - near) + 450
+}
+
 const unit_length = 45
 const side_length = 450
 
 // In half metres, or none for a cable that leaves its rack.
 fn length(site: Site, cable: Cable) -> Int? {
+  claim (result is none) == (cable.from.rack != cable.to.rack)
+
+  // It's never too short, and a half metre less would be.
+  claim if result is some(halves) {
+    500 * (halves - 1) < needed_millimetres(site, cable.from, cable.to) <= 500 * halves
+  }
+
   Cable { from, to, .. } = cable
   if from.rack != to.rack { return none }
   (a, b) = (site.device(from).units, site.device(to).units)
   units = max(a.end, b.end) - min(a.start, b.start)
   between = (panel_depth(site, from) - panel_depth(site, to)).abs()
   (units * unit_length + between + side_length).ceil_div(500)
+}
+
+pub proof fn is_as_long_from_either_end(site: Site, cable: Cable) {
+  claim length(site, cable) == length(site, cable.reversed())
 }
 
 fn length_text(halves: Int?) -> Text {
