@@ -7,7 +7,7 @@ None.
 1. No two devices on my sheets need the same space, and none sticks out of the rack. Two share a
    level only if their widths or their depths leave room for both.
 2. I'm told of every clash, with both devices' names, and a rack is never refused if everything
-   fits where I put it.
+   fits where I put it and no cable is faulty.
 3. Occupied and free units add up to the rack's height.
 4. A space that's listed as free really is empty, to the depth that's listed.
 5. Every socket is numbered somewhere, large enough to read. It has the same number in every view,

@@ -5,29 +5,33 @@
 - **Front and rear views,** with every socket numbered. The rear is mirrored, and equipment that
   shows through a gap is ghosted. Crowded or hidden panels get a detail box.
 - **A side view,** with the free spaces by usable depth and a list of the devices.
+- **A patch list** to tick off, if the rack has cables. Their sockets are filled in black in the front
+  and rear views.
 
-If any devices clash, it names them all and draws nothing.
+If any devices clash or any cables are faulty, it names them all and draws nothing.
 
 ## Running it
 
     stet build                # writes the program to tmp/main
     tmp/main check examples/office.txt
+    tmp/main patch examples/office.txt
     tmp/main draw examples/office.txt --out tmp/sheets --paper a4
 
-`check` prints each rack's occupied and free units and its free spaces. `draw` saves files such as
-comms-a-front.svg, comms-a-rear.svg and comms-a-side.svg, and then comms-a-front-2.svg and so on if
-a view needs more sheets. The paper is `a3` (the default), `a4`, `letter` or `tabloid`. Choose the
-one that you'll print on, since smaller paper needs more detail boxes.
+`check` prints each rack's occupied and free units and its free spaces, and `patch` prints its cables.
+`draw` saves files such as comms-a-front.svg, comms-a-rear.svg, comms-a-side.svg and
+comms-a-patch.svg, with comms-a-front-2.svg and so on if one needs more sheets. The paper is `a3` (the
+default), `a4`, `letter` or `tabloid`. Choose the one that you'll print on, since smaller paper needs
+more detail boxes.
 
 | Paper | `a3` | `a4` | `letter` | `tabloid` |
 |-|-|-|-|-|
 | The tallest rack that it holds | 81U | 53U | 49U | 83U |
 
 A taller rack's views are longer than the paper, with no warning. Printing them to fit can take their
-numbers under 2 mm.
+numbers under 2 mm. Patch sheets always fit the paper.
 
-The exit code is 1 for a clash or a mistake in the inventory, 2 for a wrong command or an inventory
-that can't be read, and 3 if a sheet can't be saved or its name can't be printed.
+The exit code is 1 for a clash, a faulty cable or a mistake in the inventory, 2 for a wrong command or
+an inventory that can't be read, and 3 if a sheet can't be saved or its name can't be printed.
 
 ## The inventory
 
@@ -64,9 +68,37 @@ right as you look at that panel. The face is the end that's screwed to the rails
 on the face and carry on across the back. The kinds are rj45, console, sfp, qsfp, lc, sc, usb, sas,
 bnc, serial, vga, hdmi, c13, c14, c19, c20, mains and other.
 
+## Cables
+
+    cable C1 sw:1 -> host:3
+    cable P panel:5-8 -> Wall B/sw:1-4
+
+A `cable` line belongs to the rack above it, and may name devices that are listed later. It has a
+label of one word, and two ends. Each end is a name, a colon and the socket's number on the sheets.
+The name is that of a device in this rack, or RACK/DEVICE for one in any rack, spelled exactly. Two
+rising ranges of equal length make a cable for each pair, labelled by the first end's number: here P-5
+to P-8.
+
+Every command refuses the inventory if:
+- A name fits no device, or more than one.
+- The device has no such socket.
+- A socket already has a cable, or is both ends of one.
+- A label is already used anywhere in the inventory.
+- A power socket isn't joined outlet (c13, c19, mains) to inlet (c14, c20). The remaining kinds may all
+  join each other, and `other` may join anything.
+
+`patch` lists every cable twice, once from each end, with the devices in the side sheet's order:
+
+    C1  sw:1 (U12 front) -> host:3 (U1-2* rear)  2.0 m
+
+Front or rear is the view that shows the socket, and a star means that the program chose the device's
+place. The length is 45 mm for each unit from the lowest of the two devices to the highest, plus the
+front-to-rear distance between the two panels, plus 450 mm to go by the side, rounded up to a half
+metre. A cable that leaves its rack has "between racks" instead.
+
 ## What's proved, and what's only tested
 
-The proofs start from the racks and devices that were read from the inventory. They stop at whole
+The proofs start from the racks, devices and cables that were read from the inventory. They stop at whole
 units and millimetres, before anything is put on paper or in a list. They're about runs that finish,
 so they don't rule out a crash.
 
@@ -79,8 +111,9 @@ Proved:
   rest fit, it's refused only if an open device has no room among the places that the others got.
   That isn't to say that no other arrangement would fit.
 - The search for an open place finds the lowest with room, and the leftmost at that level.
-- An inventory whose racks all fit is refused only if two of them would have the same file names,
-  and then it always is. Turning a rack's name into a file's is only tested.
+- An inventory whose racks all fit is refused only if two of them would have the same file names or a
+  cable is found faulty, and then it always is. Turning a rack's name into a file's is only tested,
+  and so is that a sound cable isn't found faulty.
 - A refusal has a message for every clash in every rack, with both devices' names. Two devices clash
   if both have a level and they overlap wherever their lines let them go. No other pair is given that
   message.
@@ -95,6 +128,13 @@ Proved:
 - Each view is worked out with every device, at its own units and its own width or depth, and the
   rear is the mirror image of the front. A spot of a device counts as visible exactly if nothing is
   in front of it, and a device as ghosted exactly if it's more than 150 mm in.
+- An accepted inventory has every cable that's written and no more, each at its own socket numbers on
+  the only devices that its names fit. Those sockets exist, no socket has two cable ends, and no two
+  cables have the same label.
+- The ends that are picked for a rack's list are just those in that rack, each with its cable's label
+  and far end. The sockets that are picked to be marked are just those too.
+- A cable within a rack has the same length from both ends. It's what the rule above needs, rounded up
+  to a half metre. A cable has no length exactly if it leaves its rack.
 
 Only tested, on examples and on generated inventories:
 - Reading the inventory.
@@ -106,6 +146,12 @@ Only tested, on examples and on generated inventories:
   are estimates for Arial.
 - That a device whose place was chosen has its star wherever its name is printed in full.
 - That the words in the lists of spaces and devices say what was worked out.
+- That just the faulty cables are named, each at its line. The rule for power is tested on every pair
+  of kinds.
+- The words and the order of the patch list, and that its sheets have every line in full, with a box,
+  inside the paper.
+- That just the sockets with a cable are drawn dark, with a pale number.
 
 Only tested on examples: the order in which open places are chosen, that neighbouring free spaces
-are joined, the rest of the messages, how lists are laid out on the sheets, and writing the SVG files.
+are joined, reading cable lines, the labels of a range, the rest of the messages, how the other lists
+are laid out on the sheets, and writing the SVG files.
