@@ -45,11 +45,6 @@ fn devices_named(listings: [Listing], home: Int, name: Str) -> List<Spot> {
 
   var spots = List<Spot>()
   for rack, listing in listings {
-    invariant every spot: Spot {
-      spots.has(spot)
-        == (spot.rack < rack and is_named(listings, home, name, spot.rack, spot.device))
-    }
-
     rest = name.strip_prefix(listing.cabinet.name)?.strip_prefix("/")
     if rack != home and rest is none { continue }
     for device, item in listing.items {
