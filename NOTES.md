@@ -1,7 +1,11 @@
 # Notes
 
 ## Open questions about the spec
-None.
+- What if `back-from` gives the back a number that the face has too, as on a server with a 1 on each
+  panel? The ticket allows any start, but rule 5 forbids two sockets with one number, and rule 9
+  forbids moving either. So it's refused as a mistake in the inventory, like two racks with the same
+  file names, even though everything fits (rule 2). To allow it, a cable line would have to name the
+  panel.
 
 ## Rules that must always hold
 1. No two devices on my sheets need the same space, and none sticks out of the rack. Two share a
@@ -17,6 +21,9 @@ None.
 7. Every cable joins two sockets that exist, and no socket has two cables.
 8. Every cable is listed from both ends, with the same label, sockets and length, and the sheets mark
    exactly those sockets.
+9. On my sheets, each panel's numbers count up by one from the number that I gave it.
+10. An inventory that uses neither `face-from` nor `back-from` gets the same answers and sheets as it
+    did before there were such settings.
 
 ## Other rules that a user would notice
 - A unit counts as occupied if any device is in it, however narrow or shallow.
@@ -40,6 +47,10 @@ None.
   first patch sheet, but never deletes a file. It doesn't warn of those of a rack that was renamed or
   removed, since they may belong to another inventory. It carries on if nobody reads the names that
   it prints, as after `| head`.
+- A device whose face and back share a number is named at its line, with those numbers, along with
+  all that doesn't fit. So is each cable that wants one of them. A panel with no sockets shares none.
+- The message for an unknown device setting lists `face-from` and `back-from` with the others, in any
+  inventory. That's the one exception to rule 10, since the old list would be untrue.
 - Sockets are schematic: rows line up on the left, and shrink to fit their face. Those that couldn't
   physically fit aren't refused.
 - A panel is crowded if its numbers would be under 2.5 mm. Under 2 mm they're only in its detail
@@ -49,7 +60,11 @@ None.
   socket numbers as ranges, where there's room.
 - The `->` of a cable line is a word of its own. A name may have `/`, `:` or `->` in it, and one that
   could be read as two devices, such as a device 'B/sw' and the 'sw' of rack B, fits more than one.
-- A range has at least two sockets, so `5-5` is a mistake of form. Socket 0 is one that doesn't exist.
+- A range has at least two sockets, so `5-5` is a mistake of form.
+- A range may run from one panel on to the other. Where there's a gap between their numbers, its
+  cables in the gap are faulty.
+- The message for a missing socket gives the device's numbers, lowest first. The two panels make one
+  range if there's no gap between them, whichever is lower.
 - Labels that differ in case are different. A range uses only its cables' labels, such as P-5, so
   other lines may have the label P too.
 - A cable line may join two devices that are both in other racks. It's listed only where its ends are.
