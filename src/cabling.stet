@@ -77,8 +77,7 @@ spec fn Stock.has(self, plug: Plug) -> Bool {
     return false
   }
 
-  panels = @panels[plug.rack][plug.device]
-  1 <= plug.socket <= panels.face.size + panels.back.size
+  @panels[plug.rack][plug.device].has(plug.socket)
 }
 
 spec fn Wanted.is_at(self, plug: Plug) -> Bool {
@@ -267,7 +266,8 @@ pub spec fn is_listed(plug: Plug, listings: [Listing]) -> Bool {
   }
 
   item = listings[plug.rack].items[plug.device]
-  1 <= plug.socket <= socket_count(item.face) + socket_count(item.back)
+  0 <= plug.socket - item.face_from < socket_count(item.face)
+    or 0 <= plug.socket - item.first_on_back() < socket_count(item.back)
 }
 
 pub fn connect(listings: [Listing]) -> Wiring {
@@ -283,8 +283,7 @@ pub fn connect(listings: [Listing]) -> Wiring {
   var wiring = Wiring {}
   if listings.all(listing => listing.bundles.is_empty()) { return wiring }
 
-  panels =
-    listings.map(listing => listing.items.map(item => Panels(item.face, item.back, item.order)))
+  panels = listings.map(listing => listing.items.map(item => item.panels()))
   stock = Stock { listings, panels }
   for home, listing in listings {
     invariant if wiring.problems.is_empty() {

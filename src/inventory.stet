@@ -1,8 +1,11 @@
 // Reads the text of an inventory. README.md describes the format.
 import unicode
 import ./geometry { opening_width }
-import ./panel { Group, Kind, Order, Row }
+import ./panel { Group, Kind, Order, Panels, Row }
 import ./rack { Cabinet, Measure, Side }
+
+// The number of a panel's first socket.
+pub type FirstNumber = Int where 0 <= it <= 9999
 
 // A device as the inventory lists it, before it has been given a place.
 pub data Item {
@@ -17,7 +20,13 @@ pub data Item {
   order: Order = :rows,
   face: List<Row> = [],
   back: List<Row> = [],
+  face_from: FirstNumber = 1,
 }
+
+pub fn Item.panels(self) -> Panels { Panels(@face, @back, @order, @face_from) }
+
+// The number that the back's first socket is to have.
+pub spec fn Item.first_on_back(self) -> Int { @face_from + panel.socket_count(@face) }
 
 // One end of a cable line. For a range, `socket` is its first.
 pub data End { name: Text, socket: Size }
@@ -65,6 +74,15 @@ fn Heading.measure(self, key: Str, unit: Str) -> Measure {
     else fail Mistake { message: "{key} must be a whole number from 1 to 9999, not '{value}'" }
 }
 
+fn Heading.first_number(self, key: Str) -> FirstNumber? {
+  value = try @settings.get(key)
+  if value.parse_digits(10) is some(digits) and FirstNumber.of(digits) is some(number) {
+    return number
+  }
+
+  fail Mistake { message: "{key} must be a whole number from 0 to 9999, not '{value}'" }
+}
+
 fn parse_width(text: Str) -> Measure {
   match text {
     "full" => opening_width
@@ -99,7 +117,7 @@ fn parse_offset(text: Str, width: Measure) -> Size {
 }
 
 fn parse_item(words: [Str], line: Int) -> Item {
-  known = ["height", "width", "depth", "side", "at", "align", "order"]
+  known = ["height", "width", "depth", "side", "at", "align", "order", "face-from"]
   heading = parse_heading("device", words, known)
   width = parse_width(heading.settings.get("width") else "full")
   side_name = heading.settings.get("side") else "front"
@@ -121,6 +139,7 @@ fn parse_item(words: [Str], line: Int) -> Item {
     level,
     offset: heading.settings.get("align").map(text => parse_offset(text, width)),
     order,
+    face_from: heading.first_number("face-from") else 1,
   }
 }
 

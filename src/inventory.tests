@@ -91,6 +91,17 @@ test device_problem {
   "width=half align=226" => "2: align must be left, center, right or 0 to 225 mm, not '226'"
 }
 
+test "a panel's first number is a whole number from 0 to 9999" {
+  value = each("10000", "-1", "+1", "1.5", "1U", "x", "", "99999999999999999999")
+  expect device_problem("face-from={value}")
+    == "2: face-from must be a whole number from 0 to 9999, not '{value}'"
+}
+
+test "a first number may be given for a panel that has no sockets" {
+  number = each(0, 9999)
+  expect item("height=1 depth=50 face-from={number}").face_from == number
+}
+
 fn bundle(text: Str) -> Bundle {
   parse("rack A height=9 depth=600\ncable {text}")[0].bundles[0]
 }
@@ -168,6 +179,7 @@ data Written {
   level: Measure?,
   alignment: Alignment?,
   order: Order?,
+  face_from: FirstNumber?,
   rows: List<(Bool, Groups)>,  // Each is on the face if its Bool is true.
   has_suffixes: Bool,
   first_setting: u8,
@@ -182,6 +194,7 @@ fn write_device(edit lines: List<Text>, device: Written) -> Item {
   if device.side is some(side) { settings.push("side={side.name}") }
   if device.level is some(level) { settings.push("at={level}{units}") }
   if device.order is some(order) { settings.push("order={order.name}") }
+  if device.face_from is some(number) { settings.push("face-from={number}") }
 
   var offset: Size? = none
   if device.alignment is some(alignment) {
@@ -209,6 +222,7 @@ fn write_device(edit lines: List<Text>, device: Written) -> Item {
     level: device.level,
     offset,
     order: device.order else :rows,
+    face_from: device.face_from else 1,
   }
 
   for (is_face, groups) in device.rows {

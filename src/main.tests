@@ -366,3 +366,45 @@ test "draw points out patch sheets that a rack no longer has, even its first" wi
     expect read_file("out/a-patch.svg") is not none
   })
 }
+
+test "patch uses the numbers that start at face-from" with scenarios {
+  inventory = """
+    rack A height=6 depth=600
+    device panel at=6 height=1 depth=90 face-from=25
+      face 24 rj45
+    device sw at=5 height=1 depth=300 order=columns face-from=0
+      face 4 rj45
+      face 4 rj45
+      back 1 c14
+    device pdu at=1 height=1 depth=100 side=rear
+      face 4 c13
+    cable P sw:0-1 -> panel:47-48
+    cable Q panel:25 -> sw:7
+    cable PW pdu:1 -> sw:8
+    """
+  stdout = """
+    Rack A
+    Q  panel:25 (U6 front) -> sw:7 (U5 front)  1.0 m
+    P-0  panel:47 (U6 front) -> sw:0 (U5 front)  1.0 m
+    P-1  panel:48 (U6 front) -> sw:1 (U5 front)  1.0 m
+    P-0  sw:0 (U5 front) -> panel:47 (U6 front)  1.0 m
+    P-1  sw:1 (U5 front) -> panel:48 (U6 front)  1.0 m
+    Q  sw:7 (U5 front) -> panel:25 (U6 front)  1.0 m
+    PW  sw:8 (U5 rear) -> pdu:1 (U1 rear)  1.0 m
+    PW  pdu:1 (U1 rear) -> sw:8 (U5 rear)  1.0 m
+
+    """
+  with_inventory(inventory, () => { expect run_command("patch in") == CommandResult { stdout } })
+}
+
+test "every command refuses socket 8 of a switch that counts eight from 0" with scenarios {
+  inventory = """
+    rack A height=4 depth=600
+    device panel at=4 height=1 depth=90
+      face 8 rj45
+    device sw at=3 height=1 depth=300 face-from=0
+      face 8 rj45
+    cable C1 panel:8 -> sw:8
+    """
+  expect_refused(inventory, ["line 6: cable 'C1': 'sw' has no socket 8, only 0-7"])
+}

@@ -144,27 +144,46 @@ fn numbered(rows: [Row], order: Order, first: Int) -> List<Socket> {
   List.filled_by(ordered.size, at => Socket { number: first + at, position: ordered[at] })
 }
 
-// The face is the end that's screwed to the rails. Numbers run from 1 across it, and carry on
-// across the back, so none is skipped or used twice.
-pub type Panels { pub readonly face: List<Socket>, pub readonly back: List<Socket> }
-  claim counts_up_from(@face, 1) and counts_up_from(@back, @face.size + 1)
+// The face is the end that's screwed to the rails. Each panel's numbers count up from its own
+// first, with none skipped.
+pub type Panels {
+  pub readonly face: List<Socket>,
+  pub readonly back: List<Socket>,
+  pub readonly face_from: Int,
+  pub readonly back_from: Int,
+}
+  claim counts_up_from(@face, @face_from) and counts_up_from(@back, @back_from)
+  claim @back_from == @face_from + @face.size
 
 pub Panels is Equal
 
-pub fn Panels.new(face_rows: [Row], back_rows: [Row], order: Order) -> Panels {
+// The back's numbers carry on from the face's.
+pub fn Panels.new(face_rows: [Row], back_rows: [Row], order: Order, face_from: Int = 1) -> Panels {
   claim are_as_listed(result.face, face_rows, order)
   claim are_as_listed(result.back, back_rows, order)
+  claim result.face_from == face_from
+  claim result.back_from == face_from + socket_count(face_rows)
 
-  face = numbered(face_rows, order, 1)
-  back = numbered(back_rows, order, face.size + 1)
-  Panels { face, back }
+  face = numbered(face_rows, order, face_from)
+  back_from = face_from + face.size
+  Panels { face, back: numbered(back_rows, order, back_from), face_from, back_from }
 }
 
-pub fn Panels.blank() -> Panels { Panels { face: [], back: [] } }
+pub fn Panels.blank() -> Panels { Panels { face: [], back: [], face_from: 1, back_from: 1 } }
+
+pub spec fn Panels.has(self, number: Int) -> Bool {
+  @face_from <= number < @face_from + @face.size or @back_from <= number < @back_from + @back.size
+}
+
+pub fn Panels.is_on_face(self, number: Int) -> Bool {
+  claim result == any socket in @face { socket.number == number }
+
+  @face.get(number - @face_from) is not none
+}
 
 pub fn Panels.socket(self, number: Int) -> Socket? {
-  claim (result is not none) == (1 <= number <= @face.size + @back.size)
+  claim (result is not none) == @has(number)
   claim if result is some(socket) { socket.number == number }
 
-  @face.get(number - 1) else @back.get(number - 1 - @face.size)
+  @face.get(number - @face_from) else @back.get(number - @back_from)
 }

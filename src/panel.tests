@@ -24,6 +24,15 @@ test "by columns, the odd numbers are on top" {
   expect panels.face[6].position.kind == :sfp
 }
 
+test "the back carries on from the face's first number, or starts there if the face is bare" {
+  pair: List<Row> = [Row { groups: [Group { kind: :lc, count: 2 }] }]
+  panels = Panels(pair + pair, pair, :columns, face_from: 9998)
+  expect numbers_in_row(panels.face, 0) == [9998, 10000]
+  expect numbers_in_row(panels.face, 1) == [9999, 10001]
+  expect numbers_in_row(panels.back, 0) == [10002, 10003]
+  expect numbers_in_row(Panels([], pair, :rows, face_from: 0).back, 0) == [0, 1]
+}
+
 type Few = Int where 1 <= it <= 3
 type Groups = List<(Kind, Few)> where it.size <= 4
 type Rows = List<Groups> where it.size <= 4

@@ -51,8 +51,7 @@ pub fn cabled_sockets(site: Site, rack: Int) -> Set<(Int, Int)> {
 // The end of the rack whose view shows the socket.
 fn facing(site: Site, plug: Plug) -> Side {
   device = site.device(plug)
-  is_on_face = plug.socket <= device.panels.face.size
-  if is_on_face == (device.side is :front) { :front } else { :rear }
+  if device.panels.is_on_face(plug.socket) == (device.side is :front) { :front } else { :rear }
 }
 
 // Millimetres from the front rails to the socket's panel.
@@ -64,7 +63,8 @@ fn panel_depth(site: Site, plug: Plug) -> Int {
 // A face is at the rails that hold its device, and a back is the device's depth in from those.
 spec fn from_front(site: Site, plug: Plug) -> Int {
   device = site.device(plug)
-  inward = if plug.socket <= device.panels.face.size { 0 } else { device.depth }
+  is_on_face = any socket in device.panels.face { socket.number == plug.socket }
+  inward = if is_on_face { 0 } else { device.depth }
   if device.side is :front { inward } else { site.racks[plug.rack].cabinet.depth - inward }
 }
 

@@ -3,7 +3,7 @@ import ./cabling
 import ./fitting { all_fit, choose_places, given_places, is_as_listed, is_one_crowded_out, is_open }
 import ./inventory { Item, Listing, Problem }
 import ./misfits { names_every_clash }
-import ./panel { Panels }
+import ./panel
 import ./rack { Device, Rack }
 import ./site { Site }
 import ./wording { file_stem }
@@ -13,6 +13,8 @@ pub data Refusal { problems: List<Problem> }
 spec fn has_listed_sockets(device: Device, item: Item) -> Bool {
   panel.are_as_listed(device.panels.face, item.face, item.order)
     and panel.are_as_listed(device.panels.back, item.back, item.order)
+    and device.panels.face_from == item.face_from
+    and device.panels.back_from == item.first_on_back()
 }
 
 // There's one device for each item, in the same order, and no other.
@@ -49,7 +51,7 @@ fn arrange(listing: Listing) -> Arrangement {
 
     item = listing.items[at]
     if place is some(device) {
-      devices.push(Device { ..device, panels: Panels(item.face, item.back, item.order) })
+      devices.push(Device { ..device, panels: item.panels() })
     } else {
       left_over.push(item)
     }

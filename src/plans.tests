@@ -1,5 +1,6 @@
 // Inventories that fit, with sizes to the millimetre, for tests that go from the text to what the
 // user is shown. A plan also says what to expect, without any of the program's geometry.
+import ./inventory { FirstNumber }
 import ./panel { Kind, Order }
 import ./rack { Side }
 import ./view { Viewpoint }
@@ -10,10 +11,23 @@ type Millimetres = Int where 0 <= it <= 449
 type Percent = Int where 1 <= it <= 100
 type Count = Int where 1 <= it <= 14
 type Groups = List<(Kind, Count)> where 1 <= it.size <= 2
+type Low = Int where 0 <= it <= 60
+type High = Int where 9950 <= it <= 9999
 pub type Rows = List<Groups> where it.size <= 3
 
 pub type Width = full | half | third | exact(Millimetres)
 pub type Align = left | right | exact(Millimetres)
+
+// A panel's first number. Most are near the others, or else near to needing five digits.
+pub type Start = low(Low) | high(High) | anywhere(FirstNumber)
+
+fn Start.number(self) -> Int {
+  match self {
+    :low(number) => number
+    :high(number) => number
+    :anywhere(number) => number
+  }
+}
 
 pub data Wish {
   side: Side,
@@ -25,6 +39,7 @@ pub data Wish {
   order: Order,
   face: Rows,
   back: Rows,
+  face_from: Start?,
 }
 
 pub data Wishes { height: Level, depth: Millimetres, devices: List<Wish> } where devices.size <= 7
@@ -41,6 +56,7 @@ pub data Entry {
   order: Order,
   face: Rows,
   back: Rows,
+  face_from: Int? = none,
 }
 
 pub data Plan { height: Int, depth: Int, entries: List<Entry> }
@@ -75,6 +91,7 @@ pub fn plan_of(wishes: Wishes) -> Plan {
       order: wish.order,
       face: wish.face,
       back: wish.back,
+      face_from: wish.face_from?.number(),
     }
 
     clashes = plan.entries.any(
@@ -91,6 +108,7 @@ pub fn Plan.text(self) -> Text {
   for entry in @entries {
     text.add("device {entry.name} at={entry.low} height={entry.high - entry.low} ")
     text.add("align={entry.left} width={entry.right - entry.left} depth={entry.depth} ")
+    if entry.face_from is some(number) { text.add("face-from={number} ") }
     text.add("side={entry.side.name} order={entry.order.name}\n")
     for (panel, rows) in [("face", entry.face), ("back", entry.back)] {
       for row in rows {
@@ -170,8 +188,10 @@ fn ports_of(rows: Rows, order: Order, first: Int) -> List<Port> {
 
 // The sockets at that end of the rack.
 pub fn Entry.ports(self, end: Side) -> List<Port> {
-  face = ports_of(@face, @order, 1)
-  if end == @side { face } else { ports_of(@back, @order, face.size + 1) }
+  face = ports_of(@face, @order, @face_from else 1)
+  if end == @side { return face }
+  after_face = if face.last() is some(last) { last.number + 1 } else { @face_from else 1 }
+  ports_of(@back, @order, after_face)
 }
 
 // Every kind of neighbour at once: side by side, back to back, partly hidden and wholly hidden.

@@ -12,8 +12,7 @@ spec fn has_socket(racks: [Rack], plug: Plug) -> Bool {
   if not 0 <= plug.rack < racks.size { return false }
   devices = racks[plug.rack].devices
   if not 0 <= plug.device < devices.size { return false }
-  panels = devices[plug.device].panels
-  1 <= plug.socket <= panels.face.size + panels.back.size
+  devices[plug.device].panels.has(plug.socket)
 }
 
 spec fn join_real_sockets(racks: [Rack], cables: [Cable]) -> Bool {
