@@ -3,7 +3,7 @@
 import ./inventory { Bundle, Listing, Problem }
 import ./panel { Kind, Panels, socket_count }
 import ./site { Cable, Plug, share_no_label, share_no_socket }
-import ./wording { numbers_text }
+import ./wording { all_numbers_text }
 
 type Role = outlet | inlet | signal | either
 
@@ -103,8 +103,7 @@ fn Stock.why_missing(self, end: Wanted) -> Text {
   match end.spots {
     [] => "'{end.name}' is neither a device in this rack nor RACK/DEVICE for one in any rack"
     [spot] => {
-      panels = @panels[spot.rack][spot.device]
-      numbers = numbers_text(panels.face + panels.back)
+      numbers = all_numbers_text(@panels[spot.rack][spot.device])
       others = if numbers.is_empty() { "nor any other" } else { "only {numbers}" }
       "'{end.name}' has no socket {end.socket}, {others}"
     }

@@ -21,12 +21,15 @@ pub data Item {
   face: List<Row> = [],
   back: List<Row> = [],
   face_from: FirstNumber = 1,
+  back_from: FirstNumber? = none,
 }
 
-pub fn Item.panels(self) -> Panels { Panels(@face, @back, @order, @face_from) }
+pub fn Item.panels(self) -> Panels { Panels(@face, @back, @order, @face_from, @back_from) }
 
 // The number that the back's first socket is to have.
-pub spec fn Item.first_on_back(self) -> Int { @face_from + panel.socket_count(@face) }
+pub spec fn Item.first_on_back(self) -> Int {
+  if @back_from is some(number) { number } else { @face_from + panel.socket_count(@face) }
+}
 
 // One end of a cable line. For a range, `socket` is its first.
 pub data End { name: Text, socket: Size }
@@ -117,7 +120,7 @@ fn parse_offset(text: Str, width: Measure) -> Size {
 }
 
 fn parse_item(words: [Str], line: Int) -> Item {
-  known = ["height", "width", "depth", "side", "at", "align", "order", "face-from"]
+  known = ["height", "width", "depth", "side", "at", "align", "order", "face-from", "back-from"]
   heading = parse_heading("device", words, known)
   width = parse_width(heading.settings.get("width") else "full")
   side_name = heading.settings.get("side") else "front"
@@ -140,6 +143,7 @@ fn parse_item(words: [Str], line: Int) -> Item {
     offset: heading.settings.get("align").map(text => parse_offset(text, width)),
     order,
     face_from: heading.first_number("face-from") else 1,
+    back_from: heading.first_number("back-from"),
   }
 }
 

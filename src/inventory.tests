@@ -93,13 +93,15 @@ test device_problem {
 
 test "a panel's first number is a whole number from 0 to 9999" {
   value = each("10000", "-1", "+1", "1.5", "1U", "x", "", "99999999999999999999")
-  expect device_problem("face-from={value}")
-    == "2: face-from must be a whole number from 0 to 9999, not '{value}'"
+  key = each("face-from", "back-from")
+  expect device_problem("{key}={value}")
+    == "2: {key} must be a whole number from 0 to 9999, not '{value}'"
 }
 
 test "a first number may be given for a panel that has no sockets" {
   number = each(0, 9999)
   expect item("height=1 depth=50 face-from={number}").face_from == number
+  expect item("height=1 depth=50 back-from={number}").back_from == number
 }
 
 fn bundle(text: Str) -> Bundle {
@@ -180,6 +182,7 @@ data Written {
   alignment: Alignment?,
   order: Order?,
   face_from: FirstNumber?,
+  back_from: FirstNumber?,
   rows: List<(Bool, Groups)>,  // Each is on the face if its Bool is true.
   has_suffixes: Bool,
   first_setting: u8,
@@ -195,6 +198,7 @@ fn write_device(edit lines: List<Text>, device: Written) -> Item {
   if device.level is some(level) { settings.push("at={level}{units}") }
   if device.order is some(order) { settings.push("order={order.name}") }
   if device.face_from is some(number) { settings.push("face-from={number}") }
+  if device.back_from is some(number) { settings.push("back-from={number}") }
 
   var offset: Size? = none
   if device.alignment is some(alignment) {
@@ -223,6 +227,7 @@ fn write_device(edit lines: List<Text>, device: Written) -> Item {
     offset,
     order: device.order else :rows,
     face_from: device.face_from else 1,
+    back_from: device.back_from,
   }
 
   for (is_face, groups) in device.rows {

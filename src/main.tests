@@ -408,3 +408,89 @@ test "every command refuses socket 8 of a switch that counts eight from 0" with 
     """
   expect_refused(inventory, ["line 6: cable 'C1': 'sw' has no socket 8, only 0-7"])
 }
+
+test "patch takes a device's sockets by number, even if the back's are lower" with scenarios {
+  inventory = """
+    rack A height=4 depth=800
+    device sw at=4 height=1 depth=300
+      face 8 rj45, 1 usb
+    device pdu at=4 height=1 depth=100 side=rear
+      face 4 c13
+    device host at=1 height=2 depth=720 face-from=101 back-from=1
+      face 2 usb
+      back 2 rj45, 1 c14
+    cable KEY host:101 -> sw:9
+    cable NET host:1 -> sw:1
+    cable PW host:3 -> pdu:2
+    """
+  stdout = """
+    Rack A
+    NET  sw:1 (U4 front) -> host:1 (U1-2 rear)  1.5 m
+    KEY  sw:9 (U4 front) -> host:101 (U1-2 front)  1.0 m
+    PW  pdu:2 (U4 rear) -> host:3 (U1-2 rear)  1.0 m
+    NET  host:1 (U1-2 rear) -> sw:1 (U4 front)  1.5 m
+    PW  host:3 (U1-2 rear) -> pdu:2 (U4 rear)  1.0 m
+    KEY  host:101 (U1-2 front) -> sw:9 (U4 front)  1.0 m
+
+    """
+  with_inventory(inventory, () => { expect run_command("patch in") == CommandResult { stdout } })
+}
+
+test "numbers go past 9999, and a bare panel may have a first number" with scenarios {
+  inventory = """
+    rack A height=4 depth=600
+    device kvm at=4 height=1 depth=500 face-from=0
+      back 2 vga
+    device tray at=3 height=1 depth=200 side=rear face-from=9999 back-from=5
+      face 2 vga
+    cable V tray:9999-10000 -> kvm:0-1
+    """
+  stdout = """
+    Rack A
+    V-9999  kvm:0 (U4 rear) -> tray:9999 (U3 rear)  1.0 m
+    V-10000  kvm:1 (U4 rear) -> tray:10000 (U3 rear)  1.0 m
+    V-9999  tray:9999 (U3 rear) -> kvm:0 (U4 rear)  1.0 m
+    V-10000  tray:10000 (U3 rear) -> kvm:1 (U4 rear)  1.0 m
+
+    """
+  with_inventory(inventory, () => { expect run_command("patch in") == CommandResult { stdout } })
+}
+
+test "every command refuses a socket in the gap between a device's numbers" with scenarios {
+  inventory = """
+    rack A height=4 depth=600
+    device pdu at=4 height=1 depth=100 side=rear
+      face 4 c13
+    device sw at=3 height=1 depth=300 back-from=101
+      face 8 rj45
+      back 2 c14
+    cable PW pdu:1 -> sw:9
+    """
+  expect_refused(inventory, ["line 7: cable 'PW': 'sw' has no socket 9, only 1-8 and 101-102"])
+}
+
+test "every command refuses a first number over 9999" with scenarios {
+  inventory = """
+    rack A height=4 depth=600
+    device sw at=3 height=1 depth=300 face-from=0 back-from=10000
+      face 8 rj45
+      back 2 c14
+    """
+  expect_refused(inventory, [
+    "line 2: back-from must be a whole number from 0 to 9999, not '10000'",
+  ])
+}
+
+test "every command refuses a number that's on both panels, along with a clash" with scenarios {
+  inventory = """
+    rack A height=4 depth=800
+    device host at=1 height=2 depth=720 back-from=1
+      face 2 usb
+      back 4 rj45
+    device shelf at=2 height=1 depth=200
+    """
+  expect_refused(inventory, [
+    "line 5: 'shelf' clashes with 'host' (line 2) at U2: their widths overlap by 450 mm, and both are mounted at the front",
+    "line 2: 'host' would have 1-2 on both its face and its back. Change face-from or back-from",
+  ])
+}

@@ -145,7 +145,7 @@ fn numbered(rows: [Row], order: Order, first: Int) -> List<Socket> {
 }
 
 // The face is the end that's screwed to the rails. Each panel's numbers count up from its own
-// first, with none skipped.
+// first, with none skipped. The two may share some, but not in a Site.
 pub type Panels {
   pub readonly face: List<Socket>,
   pub readonly back: List<Socket>,
@@ -153,20 +153,30 @@ pub type Panels {
   pub readonly back_from: Int,
 }
   claim counts_up_from(@face, @face_from) and counts_up_from(@back, @back_from)
-  claim @back_from == @face_from + @face.size
 
 pub Panels is Equal
 
-// The back's numbers carry on from the face's.
-pub fn Panels.new(face_rows: [Row], back_rows: [Row], order: Order, face_from: Int = 1) -> Panels {
+// Without `back_from`, the back's numbers carry on from the face's.
+pub fn Panels.new(
+  face_rows: [Row],
+  back_rows: [Row],
+  order: Order,
+  face_from: Int = 1,
+  back_from: Int? = none,
+) -> Panels {
   claim are_as_listed(result.face, face_rows, order)
   claim are_as_listed(result.back, back_rows, order)
   claim result.face_from == face_from
-  claim result.back_from == face_from + socket_count(face_rows)
+  claim result.back_from == (back_from else (face_from + socket_count(face_rows)))
 
   face = numbered(face_rows, order, face_from)
-  back_from = face_from + face.size
-  Panels { face, back: numbered(back_rows, order, back_from), face_from, back_from }
+  first_on_back = back_from else (face_from + face.size)
+  Panels {
+    face,
+    back: numbered(back_rows, order, first_on_back),
+    face_from,
+    back_from: first_on_back,
+  }
 }
 
 pub fn Panels.blank() -> Panels { Panels { face: [], back: [], face_from: 1, back_from: 1 } }
@@ -186,4 +196,21 @@ pub fn Panels.socket(self, number: Int) -> Socket? {
   claim if result is some(socket) { socket.number == number }
 
   @face.get(number - @face_from) else @back.get(number - @back_from)
+}
+
+pub fn Panels.is_on_both(self, number: Int) -> Bool {
+  @is_on_face(number) and @back.get(number - @back_from) is not none
+}
+
+// The sockets of the face whose numbers are on the back too.
+pub fn Panels.doubled(self) -> List<Socket> {
+  claim result.is_empty() == @are_distinct()
+
+  @face.filter(socket => @is_on_both(socket.number))
+}
+
+pub spec fn Panels.are_distinct(self) -> Bool {
+  every a in @face {
+    every b in @back { a.number != b.number }
+  }
 }

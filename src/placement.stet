@@ -3,10 +3,10 @@ import ./cabling
 import ./fitting { all_fit, choose_places, given_places, is_as_listed, is_one_crowded_out, is_open }
 import ./inventory { Item, Listing, Problem }
 import ./misfits { names_every_clash }
-import ./panel
+import ./panel { socket_count }
 import ./rack { Device, Rack }
 import ./site { Site }
-import ./wording { file_stem }
+import ./wording { file_stem, numbers_text }
 
 pub data Refusal { problems: List<Problem> }
 
@@ -118,8 +118,38 @@ fn naming_problems(listings: [Listing]) -> List<Problem> {
   problems
 }
 
-// Reads an inventory. Fails with its first mistake of form, or else with all that doesn't fit
-// and every faulty cable.
+// The line gives a back-from, and some number would then be on both panels.
+spec fn repeats_a_number(item: Item) -> Bool {
+  item.back_from is some(back_from)
+    and max(item.face_from, back_from)
+      < min(item.face_from + socket_count(item.face), back_from + socket_count(item.back))
+}
+
+spec fn repeat_no_number(listings: [Listing]) -> Bool {
+  every listing in listings {
+    every item in listing.items { not repeats_a_number(item) }
+  }
+}
+
+// A number has to say which socket is meant, on the sheets and in a cable line.
+fn numbering_problem(item: Item) -> Problem? {
+  claim (result is not none) == repeats_a_number(item)
+
+  if item.back_from is none { return none }
+  doubled = item.panels().doubled()
+  if doubled.is_empty() { return none }
+  fault = "'{item.name}' would have {numbers_text(doubled)} on both its face and its back"
+  Problem { line: item.line, message: "{fault}. Change face-from or back-from" }
+}
+
+fn numbering_problems(listings: [Listing]) -> List<Problem> {
+  claim result.is_empty() == repeat_no_number(listings)
+
+  listings.flat_map(listing => listing.items.filter_map(item => numbering_problem(item)))
+}
+
+// Reads an inventory. Fails with its first mistake of form, or else with all that doesn't fit,
+// every device that repeats a number and every faulty cable.
 pub fn site_in(text: Str) -> Site {
   // No rack is left out, and each has just the devices that were listed for it.
   claim if succeeds {
@@ -135,7 +165,10 @@ pub fn site_in(text: Str) -> Site {
   claim if inventory.parse(text) returns listings
       and not listings.is_empty()
       and every listing in listings { can_be_built(listing) } {
-    succeeds == (have_own_files(listings) and cabling.connect(listings).problems.is_empty())
+    succeeds
+      == (have_own_files(listings)
+        and repeat_no_number(listings)
+        and cabling.connect(listings).problems.is_empty())
   }
 
   claim if fails refusal and inventory.parse(text) returns listings {
@@ -170,6 +203,7 @@ pub fn site_in(text: Str) -> Site {
     racks.push(build(listing)) catch refusal { problems.extend(refusal.problems) }
   }
 
+  problems.extend(numbering_problems(listings))
   wiring = cabling.connect(listings)
   problems.extend(wiring.problems)
   if not problems.is_empty() { fail Refusal { problems } }

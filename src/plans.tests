@@ -40,6 +40,7 @@ pub data Wish {
   face: Rows,
   back: Rows,
   face_from: Start?,
+  back_from: Start?,
 }
 
 pub data Wishes { height: Level, depth: Millimetres, devices: List<Wish> } where devices.size <= 7
@@ -57,11 +58,13 @@ pub data Entry {
   face: Rows,
   back: Rows,
   face_from: Int? = none,
+  back_from: Int? = none,
 }
 
 pub data Plan { height: Int, depth: Int, entries: List<Entry> }
 
-// Each device is moved inside the rack, and left out if it clashes with an earlier one.
+// Each device is moved inside the rack, and left out if it clashes with an earlier one. It loses
+// a back-from that would repeat a number, since that's refused.
 pub fn plan_of(wishes: Wishes) -> Plan {
   var plan = Plan { height: wishes.height + 1, depth: 300 + 2 * wishes.depth, entries: [] }
   for at, wish in wishes.devices {
@@ -80,7 +83,7 @@ pub fn plan_of(wishes: Wishes) -> Plan {
       :exact(offset) => offset % (451 - width)
     }
 
-    entry = Entry {
+    var entry = Entry {
       name: "d{at}",
       side: wish.side,
       low,
@@ -92,7 +95,10 @@ pub fn plan_of(wishes: Wishes) -> Plan {
       face: wish.face,
       back: wish.back,
       face_from: wish.face_from?.number(),
+      back_from: wish.back_from?.number(),
     }
+
+    if entry.repeats_a_number() { entry.back_from = none }
 
     clashes = plan.entries.any(
       other => plan.line_up(entry, other, :front) and plan.line_up(entry, other, :side)
@@ -109,6 +115,7 @@ pub fn Plan.text(self) -> Text {
     text.add("device {entry.name} at={entry.low} height={entry.high - entry.low} ")
     text.add("align={entry.left} width={entry.right - entry.left} depth={entry.depth} ")
     if entry.face_from is some(number) { text.add("face-from={number} ") }
+    if entry.back_from is some(number) { text.add("back-from={number} ") }
     text.add("side={entry.side.name} order={entry.order.name}\n")
     for (panel, rows) in [("face", entry.face), ("back", entry.back)] {
       for row in rows {
@@ -191,7 +198,12 @@ pub fn Entry.ports(self, end: Side) -> List<Port> {
   face = ports_of(@face, @order, @face_from else 1)
   if end == @side { return face }
   after_face = if face.last() is some(last) { last.number + 1 } else { @face_from else 1 }
-  ports_of(@back, @order, after_face)
+  ports_of(@back, @order, @back_from else after_face)
+}
+
+fn Entry.repeats_a_number(self) -> Bool {
+  at_front = @ports(:front).map(port => port.number)
+  @ports(:rear).any(port => at_front.has(port.number))
 }
 
 // Every kind of neighbour at once: side by side, back to back, partly hidden and wholly hidden.

@@ -21,6 +21,13 @@ spec fn join_real_sockets(racks: [Rack], cables: [Cable]) -> Bool {
   }
 }
 
+// No number is on both the face and the back of a device.
+spec fn have_distinct_numbers(racks: [Rack]) -> Bool {
+  every rack in racks {
+    every device in rack.devices { device.panels.are_distinct() }
+  }
+}
+
 // No socket is at two ends, whether of two cables or of one.
 pub spec fn share_no_socket(cables: [Cable]) -> Bool {
   every at, cable in cables {
@@ -41,12 +48,13 @@ pub spec fn share_no_label(cables: [Cable]) -> Bool {
 
 // Only a Site's cables can be listed or drawn.
 pub type Site { pub readonly racks: List<Rack>, pub readonly cables: List<Cable> }
+  claim have_distinct_numbers(@racks)
   claim join_real_sockets(@racks, @cables)
   claim share_no_socket(@cables)
   claim share_no_label(@cables)
 
 pub fn Site.new(take racks: List<Rack>, take cables: List<Cable>) -> Site {
-  proved require join_real_sockets(racks, cables)
+  proved require have_distinct_numbers(racks) and join_real_sockets(racks, cables)
   proved require share_no_socket(cables) and share_no_label(cables)
 
   Site { racks, cables }

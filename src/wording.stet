@@ -1,7 +1,7 @@
 // How racks and places in them are put into words, for messages and sheets alike.
 import unicode
 import ./geometry { Span, opening_width }
-import ./panel { Socket }
+import ./panel { Panels, Socket }
 import ./rack { Device }
 
 // The name as the sheets give it. A star means that the program chose the device's place.
@@ -37,13 +37,28 @@ pub fn place_text(units: Span, across: Span) -> Text {
   "{units_text(units)}, {across_text(across)}"
 }
 
+fn range_text(first: Int, last: Int) -> Text {
+  if first == last { "{first}" } else { "{first}-{last}" }
+}
+
 // A panel's sockets are in the order of their numbers, with none skipped.
 pub fn numbers_text(sockets: [Socket]) -> Text {
-  match sockets {
-    [] => ""
-    [only] => "{only.number}"
-    else => "{sockets[0].number}-{sockets[sockets.size - 1].number}"
+  last = sockets.last() else return ""
+  range_text(sockets[0].number, last.number)
+}
+
+// The numbers of both panels, lowest first. They make one range unless there's a gap.
+pub fn all_numbers_text(panels: Panels) -> Text {
+  (lower, higher) = if panels.face_from <= panels.back_from {
+    (panels.face[..], panels.back[..])
+  } else {
+    (panels.back[..], panels.face[..])
   }
+
+  lower_end = lower.last()?.number else return numbers_text(higher)
+  higher_end = higher.last()?.number else return numbers_text(lower)
+  if higher[0].number > lower_end + 1 { return "{numbers_text(lower)} and {numbers_text(higher)}" }
+  range_text(lower[0].number, max(lower_end, higher_end))
 }
 
 fn is_mark(c: Char) -> Bool {
