@@ -91,7 +91,9 @@ fn Stock.find(self, end: Wanted) -> Found? {
   claim if result is some(found) { end.is_at(found.plug) and @has(found.plug) }
 
   [Spot { rack, device }] = end.spots else return none
-  socket = try @panels[rack][device].socket(end.socket)
+  panels = @panels[rack][device]
+  if panels.is_on_both(end.socket) { return none }
+  socket = try panels.socket(end.socket)
   Found {
     plug: Plug { rack, device, socket: end.socket },
     kind: socket.position.kind,
@@ -102,6 +104,8 @@ fn Stock.find(self, end: Wanted) -> Found? {
 fn Stock.why_missing(self, end: Wanted) -> Text {
   match end.spots {
     [] => "'{end.name}' is neither a device in this rack nor RACK/DEVICE for one in any rack"
+    [spot] if @panels[spot.rack][spot.device].is_on_both(end.socket) =>
+      "'{end.name}' has a socket {end.socket} on both its face and its back"
     [spot] => {
       numbers = all_numbers_text(@panels[spot.rack][spot.device])
       others = if numbers.is_empty() { "nor any other" } else { "only {numbers}" }

@@ -57,6 +57,77 @@ test "each socket has to exist" {
   ]
 }
 
+test "a range may run from one panel on to the other, but not across a gap" {
+  text = "{devices}device host height=1 depth=90 face-from=2 back-from=0\nface 2 rj45\nback 2 rj45"
+  expect outcome("{text}\ncable P host:1-2 -> sw:1-2") == ["P-1 0.3:1 0.1:1", "P-2 0.3:2 0.1:2"]
+  expect outcome("{text.replace("face-from=2", "face-from=3")}\ncable P host:1-3 -> sw:1-3")
+    == ["11: cable 'P-2': 'host' has no socket 2, only 0-1 and 3-4"]
+}
+
+test "a number that's on both panels isn't taken to mean either, and the others are checked" {
+  host = "device host height=1 depth=90 back-from=2\nface 2 usb\nback 2 c14"
+  expect outcome(
+    "{devices}{host}\ncable A host:1-2 -> sw:1-2\ncable B host:2 -> sw:9\ncable C host:1 -> sw:3"
+  )
+    == [
+      "8: 'host' would have 2 on both its face and its back. Change face-from or back-from",
+      "11: cable 'A-2': 'host' has a socket 2 on both its face and its back",
+      "12: cable 'B': 'host' has a socket 2 on both its face and its back",
+      "13: cable 'C': host:1 already has cable 'A-1' (line 11)",
+    ]
+}
+
+// Such as "1-3 and 7", worked out one number at a time.
+fn runs_text(numbers: [Int]) -> Text {
+  var text = ""
+  for number in 0..20 {
+    if not numbers.has(number) { continue }
+    if not numbers.has(number - 1) {
+      text.add(if text.is_empty() { "{number}" } else { " and {number}" })
+    } else if not numbers.has(number + 1) {
+      text.add("-{number}")
+    }
+  }
+
+  text
+}
+
+test "wherever two small panels start, a cable finds just the numbers that are on one of them" {
+  (face_size, back_size) = (each(0..4), each(0..4))
+  for face_from in 0..6 {
+    for back_from in 0..6 {
+      expect_numbers_found(
+        List.filled_by(face_size, at => face_from + at),
+        List.filled_by(back_size, at => back_from + at),
+        "face-from={face_from} back-from={back_from}",
+      )
+    }
+  }
+}
+
+fn expect_numbers_found(face: [Int], back: [Int], settings: Str) {
+  rows = "face 1 lc\n".repeat(face.size) + "back 1 lc\n".repeat(back.size)
+  (all, doubled) = (face + back, face.filter(number => back.has(number)))
+  for number in 0..9 {
+    var problems = List<Text>()
+    if not doubled.is_empty() {
+      fault = "'d' would have {runs_text(doubled)} on both its face and its back"
+      problems.push("9: {fault}. Change face-from or back-from")
+    }
+
+    if doubled.has(number) {
+      problems.push("8: cable 'C': 'd' has a socket {number} on both its face and its back")
+    } else if not all.has(number) {
+      others = if all.is_empty() { "nor any other" } else { "only {runs_text(all)}" }
+      problems.push("8: cable 'C': 'd' has no socket {number}, {others}")
+    }
+
+    lines = "cable C d:{number} -> sw:1\ndevice d height=1 depth=90 {settings}\n{rows}"
+    expect outcome(devices + lines)
+      == if problems.is_empty() { ["C 0.3:{number} 0.1:1"] } else { problems }
+  }
+}
+
 test "a socket takes one end of one cable" {
   expect outcome("{devices}cable P panel:1-4 -> sw:5-8\ncable X panel:8 -> sw:7")
     == ["9: cable 'X': sw:7 already has cable 'P-3' (line 8)"]
