@@ -86,6 +86,28 @@ test "each panel's numbers read from the left, on the sheet for the end that it 
   expect label_of(sheets[0], "C20") is not none and label_of(sheets[0], "USB") is none
 }
 
+test "the views and the side sheet have the numbers that the inventory gives" {
+  inventory = """
+    rack A height=2 depth=600
+    device switch at=1 height=1 depth=300 face-from=0 back-from=21
+      face 3 rj45, 1 sfp
+      back 2 c14
+    device power at=2 height=1 depth=300 side=rear face-from=9999 back-from=0
+      face 3 c13
+      back 1 c20
+    """
+  sheets = sheets_of(inventory, each(Paper.all))
+  expect numbers_from_left(sheets[0], "switch") == "0 1 2 3"
+  expect numbers_from_left(sheets[1], "switch") == "21 22"
+  expect numbers_from_left(sheets[1], "power") == "9999 10000 10001"
+  expect numbers_from_left(sheets[0], "power") == "0"
+  expect found(sheets[2], "0-3").at.x < found(sheets[2], "21-22").at.x
+  expect table_lines(sheets).last_items(2) == [
+    "U2 | power | full width | 300 mm | rear | 0 | 9999-10001",
+    "U1 | switch | full width | 300 mm | front | 0-3 | 21-22",
+  ]
+}
+
 // The paper that a label's capitals and digits cover.
 fn inked(label: Label) -> Rect {
   width = lettering.width_of(label.text, label.size)
@@ -192,6 +214,13 @@ test "a panel that's too wide or too tall for one box is cut into parts" {
   site = placement.site_in("rack A height=42 depth=600\ndevice a height=1 depth=90\n{rows}")
   expect_every_socket_numbered(site, each(Paper.all))
   expect labels(draw(site, 0, :a4)[0]).any(label => label.text.starts_with("A 1/"))
+}
+
+test "numbers of five digits can be read in every kind of socket" {
+  rows = Kind.all.map(kind => "face 12 {kind.name}\n").join("")
+  device = "device a height={each(1, 20)} depth=90 face-from=9999"
+  site = placement.site_in("rack A height=42 depth=600\n{device}\n{rows}back 2 sc")
+  expect_every_socket_numbered(site, each(Paper.all))
 }
 
 test "boxes that don't fit go on further sheets" {

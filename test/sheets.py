@@ -12,20 +12,23 @@ SVG = "{http://www.w3.org/2000/svg}"
 
 
 def listed_sockets(inventory):
-    """Returns (device, view, number) for each socket, counting across the face and then the back."""
+    """Returns (device, view, number) for each socket, counting up from each panel's first."""
     devices = []
     for words in (line.split() for line in inventory.splitlines()):
         if words[:1] == ["device"]:
             name = " ".join(word for word in words[1:] if "=" not in word)
-            devices.append({"name": name, "is_rear": "side=rear" in words, "face": 0, "back": 0})
+            settings = dict(word.split("=") for word in words if "=" in word)
+            devices.append({"name": name, "face": 0, "back": 0, **settings})
         elif words[:1] in (["face"], ["back"]):
             devices[-1][words[0]] += sum(int(count) for count in words[1::2])
 
     sockets = set()
     for device in devices:
-        near, far = ("rear", "front") if device["is_rear"] else ("front", "rear")
-        for number in range(1, device["face"] + device["back"] + 1):
-            sockets.add((device["name"], near if number <= device["face"] else far, number))
+        near, far = ("rear", "front") if device.get("side") == "rear" else ("front", "rear")
+        face_from = int(device.get("face-from", 1))
+        back_from = int(device.get("back-from", face_from + device["face"]))
+        sockets.update((device["name"], near, face_from + at) for at in range(device["face"]))
+        sockets.update((device["name"], far, back_from + at) for at in range(device["back"]))
     return sockets
 
 
@@ -137,3 +140,11 @@ longest_range = """rack A height=1 depth=9
     back 9999 lc
     cable P a:1-9999 -> a:10000-19998"""
 check_cables("longest-range", longest_range, "letter", 9999)
+
+highest_numbers = """rack A height=1 depth=9
+    device a height=1 depth=9 face-from=9999 back-from=0
+    face 9999 sc
+    back 9999 sc
+    cable P a:9999-19997 -> a:0-9998"""
+check("highest-numbers", highest_numbers, "a4")
+check_cables("highest-cables", highest_numbers, "letter", 9999)
