@@ -188,7 +188,9 @@ pub spec fn Panels.has(self, number: Int) -> Bool {
 pub fn Panels.is_on_face(self, number: Int) -> Bool {
   claim result == any socket in @face { socket.number == number }
 
-  @face.get(number - @face_from) is not none
+  at = number - @face_from
+  prove if 0 <= at < @face.size { @face[at].number == number }
+  0 <= at < @face.size
 }
 
 pub fn Panels.socket(self, number: Int) -> Socket? {
@@ -203,10 +205,14 @@ pub fn Panels.is_on_both(self, number: Int) -> Bool {
 }
 
 // The sockets of the face whose numbers are on the back too.
-pub fn Panels.doubled(self) -> List<Socket> {
+pub fn Panels.doubled(self) -> [Socket] {
   claim result.is_empty() == @are_distinct()
 
-  @face.filter(socket => @is_on_both(socket.number))
+  start = max(@face_from, @back_from)
+  end = min(@face_from + @face.size, @back_from + @back.size)
+  if start >= end { return [] }
+  prove @face[start - @face_from].number == @back[start - @back_from].number
+  @face[start - @face_from..end - @face_from]
 }
 
 pub spec fn Panels.are_distinct(self) -> Bool {

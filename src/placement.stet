@@ -136,7 +136,8 @@ fn numbering_problem(item: Item) -> Problem? {
   claim (result is not none) == repeats_a_number(item)
 
   if item.back_from is none { return none }
-  doubled = item.panels().doubled()
+  panels = item.panels()
+  doubled = panels.doubled()
   if doubled.is_empty() { return none }
   fault = "'{item.name}' would have {numbers_text(doubled)} on both its face and its back"
   Problem { line: item.line, message: "{fault}. Change face-from or back-from" }
