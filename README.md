@@ -8,7 +8,8 @@
 - **A patch list** to tick off, if the rack has cables. Their sockets are filled in black in the front
   and rear views.
 
-If any devices clash or any cables are faulty, it names them all and draws nothing.
+If any devices clash or repeat a socket's number, or any cables are faulty, it names them all and
+draws nothing.
 
 ## Running it
 
@@ -62,11 +63,27 @@ a name and these settings. Numbers are whole, and at most 9999.
 | `at` | its lowest unit, where U1 is at the bottom | the lowest level with room |
 | `align` | `left`, `center`, `right` or millimetres from the left, **always as seen from the front** | the leftmost place with room |
 | `order` | number the sockets along `rows`, or down `columns` as switches do | `rows` |
+| `face-from` | the number of the face's first socket, from 0 to 9999 | 1 |
+| `back-from` | the number of the back's first socket, from 0 to 9999 | the one after the face's last, or the face's first if it has no sockets |
 
 Each `face` or `back` line is one row of the device's sockets, from the top down, and from left to
-right as you look at that panel. The face is the end that's screwed to the rails. Numbers start at 1
-on the face and carry on across the back. The kinds are rj45, console, sfp, qsfp, lc, sc, usb, sas,
-bnc, serial, vga, hdmi, c13, c14, c19, c20, mains and other.
+right as you look at that panel. The face is the end that's screwed to the rails. The kinds are rj45,
+console, sfp, qsfp, lc, sc, usb, sas, bnc, serial, vga, hdmi, c13, c14, c19, c20, mains and other.
+
+Numbers start at 1 on the face and carry on across the back. To match those that are printed on the
+equipment, give a panel's first, and the rest count up by one from there, even past 9999:
+
+    device sw   height=1 depth=300 face-from=0    # 0-7 on the face, and 8 on the back
+      face 8 rj45
+      back 1 c14
+    device host height=2 depth=720 back-from=21   # 1-2 on the face, and 21-24 on the back
+      face 2 usb
+      back 4 rj45
+
+Those are the sockets' numbers everywhere: on the sheets, in cable lines, in the patch list and in
+messages. The back's may be lower than the face's, but **a number can't be on both panels**, and every
+command refuses a device that would have one. If a server has a 1 on each, move the panel that you
+use less, as in `face-from=101 back-from=1`.
 
 ## Cables
 
@@ -81,13 +98,14 @@ to P-8.
 
 Every command refuses the inventory if:
 - A name fits no device, or more than one.
-- The device has no such socket.
+- The device has no such socket. The message gives those that it has, as in "only 1-2 and 21-24".
 - A socket already has a cable, or is both ends of one.
 - A label is already used anywhere in the inventory.
 - A power socket isn't joined outlet (c13, c19, mains) to inlet (c14, c20). The remaining kinds may all
   join each other, and `other` may join anything.
 
-`patch` lists every cable twice, once from each end, with the devices in the side sheet's order:
+`patch` lists every cable twice, once from each end, with the devices in the side sheet's order and
+each one's sockets by number, whichever panel they're on:
 
     C1  sw:1 (U12 front) -> host:3 (U1-2* rear)  2.0 m
 
@@ -111,9 +129,10 @@ Proved:
   rest fit, it's refused only if an open device has no room among the places that the others got.
   That isn't to say that no other arrangement would fit.
 - The search for an open place finds the lowest with room, and the leftmost at that level.
-- An inventory whose racks all fit is refused only if two of them would have the same file names or a
-  cable is found faulty, and then it always is. Turning a rack's name into a file's is only tested,
-  and so is that a sound cable isn't found faulty.
+- An inventory whose racks all fit is refused only if two of them would have the same file names, a
+  device's `back-from` would put a number on both of its panels, or a cable is found faulty, and then
+  it always is. Turning a rack's name into a file's is only tested, and so is that a sound cable isn't
+  found faulty.
 - A refusal has a message for every clash in every rack, with both devices' names. Two devices clash
   if both have a level and they overlap wherever their lines let them go. No other pair is given that
   message.
@@ -122,9 +141,10 @@ Proved:
 - Each free space is inside the rack, is empty, and reaches the rails that are named for it. No part
   of it could be deeper. Every spot that has a free rail is in exactly one space, so none is missed
   and no two overlap. The deepest come first.
-- A device has just the sockets that its rows list, each of its listed kind. Their numbers run from 1
-  across the face and then the back, along rows or down columns as listed, with none skipped or
-  repeated.
+- A device has just the sockets that its rows list, each of its listed kind. Each panel's numbers
+  count up by one from the first that was read for it, along rows or down columns as listed. Without
+  `back-from`, the back's carry on from the face's. In an accepted inventory, no two sockets of a
+  device have the same number.
 - Each view is worked out with every device, at its own units and its own width or depth, and the
   rear is the mirror image of the front. A spot of a device counts as visible exactly if nothing is
   in front of it, and a device as ghosted exactly if it's more than 150 mm in.
@@ -137,7 +157,7 @@ Proved:
   to a half metre. A cable has no length exactly if it leaves its rack.
 
 Only tested, on examples and on generated inventories:
-- Reading the inventory.
+- Reading the inventory, and so that a face starts at 1 without `face-from`.
 - That each device's box is drawn at its own units, width and depth in all three views, as measured
   by the sheet's own frame, unit numbers and ruler. The same goes for which boxes are ghosted, left
   out or painted over.
@@ -151,6 +171,9 @@ Only tested, on examples and on generated inventories:
 - The words and the order of the patch list, and that its sheets have every line in full, with a box,
   inside the paper.
 - That just the sockets with a cable are drawn dark, with a pale number.
+
+The messages for a missing or a repeated number are tested on every pair of panels that have up to 3
+sockets and start at 0 to 5.
 
 Only tested on examples: the order in which open places are chosen, that neighbouring free spaces
 are joined, reading cable lines, the labels of a range, the rest of the messages, how the other lists
