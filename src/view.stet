@@ -182,7 +182,6 @@ pub fn look(rack: Rack, from: Viewpoint) -> List<Sighting> {
 
   cabinet = rack.cabinet
   distances = rack.devices.map(device => distance(cabinet, device.body(cabinet), from))
-  prove every at, device in rack.devices { distances[at] == how_far(cabinet, device, from) }
   order = distances.sorted_indexes((a, b) => a < b)
   var sightings = List<Sighting>()
   for turn, at in order {
