@@ -122,42 +122,45 @@ so they don't rule out a crash.
 
 Proved:
 - An accepted inventory has every listed rack. Each rack has every listed device once and no other,
-  with the name, size and side that its line gave, and with its level and offset if those were given.
+  with the name, size and side that its line gave, and with its `at` and `align` if those were given.
 - In an accepted rack no device sticks out and no two overlap. Two overlap exactly if they share a
   level and neither their widths nor their depths leave room.
-- A rack whose positions are all given is accepted exactly if they fit. If some are left open and the
-  rest fit, it's refused only if an open device has no room among the places that the others got.
-  That isn't to say that no other arrangement would fit.
-- The search for an open place finds the lowest with room, and the leftmost at that level.
-- An inventory whose racks all fit is refused only if two of them would have the same file names, a
-  device's `back-from` would put a number on both of its panels, or a cable is found faulty, and then
-  it always is. Turning a rack's name into a file's is only tested, and so is that a sound cable isn't
-  found faulty.
+- If you give every device's place, the rack is accepted exactly if they all fit. If you leave some
+  places to the program and the rest fit, it's refused only if a device has no room among the places
+  that the others got. Another arrangement might still have fitted.
+- The search for a device's place finds the lowest with room, and the leftmost at that level. That
+  the device ends up in that very place is only tested.
+- If it has at least one rack, and every device has found room, an inventory is refused exactly if:
+  - two racks would have the same file names,
+  - a device would have a number on both of its panels, or
+  - the check of the cables reports a fault.
 - A refusal has a message for every clash in every rack, with both devices' names. Two devices clash
-  if both have a level and they overlap wherever their lines let them go. No other pair is given that
-  message.
-- No file is written before the inventory is accepted, and none is ever deleted.
+  if both have an `at`, and they overlap wherever their lines let them go. That a refusal names no
+  false clash is only tested.
+- No file is written before the inventory is accepted, and none is ever deleted. A sheet does replace
+  any file that has its name.
 - The occupied units are those that have a device, and with the free ones they add up to the height.
 - Each free space is inside the rack, is empty, and reaches the rails that are named for it. No part
-  of it could be deeper. Every spot that has a free rail is in exactly one space, so none is missed
-  and no two overlap. The deepest come first.
+  of it could be deeper. All the room that reaches the front or the rear rails is listed once, with
+  the deepest first. The room between a front device and a rear one isn't listed.
 - A device has just the sockets that its rows list, each of its listed kind. Each panel's numbers
-  count up by one from the first that was read for it, along rows or down columns as listed. Without
+  count up by one from its `face-from` or `back-from`, along rows or down columns as listed. Without
   `back-from`, the back's carry on from the face's. In an accepted inventory, no two sockets of a
   device have the same number.
 - Each view is worked out with every device, at its own units and its own width or depth, and the
   rear is the mirror image of the front. A spot of a device counts as visible exactly if nothing is
   in front of it, and a device as ghosted exactly if it's more than 150 mm in.
-- An accepted inventory has every cable that's written and no more, each at its own socket numbers on
-  the only devices that its names fit. Those sockets exist, no socket has two cable ends, and no two
-  cables have the same label.
-- The ends that are picked for a rack's list are just those in that rack, each with its cable's label
-  and far end. The sockets that are picked to be marked are just those too.
-- A cable within a rack has the same length from both ends. It's what the rule above needs, rounded up
-  to a half metre. A cable has no length exactly if it leaves its rack.
+- An accepted inventory has every cable that's written and no more, each between the devices and
+  sockets that its line names. Each name fits just one device, those sockets exist, no socket has two
+  cable ends, and no two cables have the same label. That a cable gets the label that you wrote is
+  only tested.
+- A rack's patch list is worked out with every cable end in that rack and no other, each with its
+  cable's label and far end. Just those sockets are picked to be filled in.
+- A cable within a rack has the length that's given under Cables, and it's the same from both ends.
+  A cable has no length exactly if it leaves its rack.
 
 Only tested, on examples and on generated inventories:
-- Reading the inventory, and so that a face starts at 1 without `face-from`.
+- Reading the inventory, including that a face starts at 1 without `face-from`.
 - That each device's box is drawn at its own units, width and depth in all three views, as measured
   by the sheet's own frame, unit numbers and ruler. The same goes for which boxes are ghosted, left
   out or painted over.
@@ -166,8 +169,8 @@ Only tested, on examples and on generated inventories:
   are estimates for Arial.
 - That a device whose place was chosen has its star wherever its name is printed in full.
 - That the words in the lists of spaces and devices say what was worked out.
-- That just the faulty cables are named, each at its line. The rule for power is tested on every pair
-  of kinds.
+- That just the faulty cables are named, each at its line, so that a sound one is never refused.
+- That power goes only from an outlet to an inlet. This is tested on every pair of kinds.
 - The words and the order of the patch list, and that its sheets have every line in full, with a box,
   inside the paper.
 - That just the sockets with a cable are drawn dark, with a pale number.
@@ -177,4 +180,4 @@ sockets and start at 0 to 5.
 
 Only tested on examples: the order in which open places are chosen, that neighbouring free spaces
 are joined, reading cable lines, the labels of a range, the rest of the messages, how the other lists
-are laid out on the sheets, and writing the SVG files.
+are laid out on the sheets, turning a rack's name into its files' names, and writing the SVG files.
