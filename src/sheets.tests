@@ -532,3 +532,56 @@ test "a patch sheet cuts nothing short, even a row that's longer than the paper"
   sheet = sheets.first_where(sheet => sheet.from is none) else panic("no patch sheet")
   expect labels(sheet).map(printed => printed.text).join("").contains(rack)
 }
+
+// The rows of the lists on these sheets, with the lines of each cell that has text. A thin rule
+// ends a row. On the way, it checks that each line is inside the paper and clear of the one to its
+// left.
+fn wrapped_rows(sheets: [Sheet]) -> List<List<List<Text>>> {
+  var rows = List<List<List<Text>>>(), cells = Map<Int, List<Text>>()
+  for sheet in sheets.filter(sheet => sheet.from is none or sheet.from == :side) {
+    var previous: Rect? = none
+    for mark in sheet.drawing.marks {
+      if mark is :line(_, style) and style.line_width == 0.15 {
+        rows.push(cells.values())
+        cells.clear()
+      }
+
+      :label(label) = mark else continue
+      if label.size != 2.5 or label.is_bold { continue }
+      ink = inked(label)
+      expect ink.right() <= sheet.drawing.width - 9.9 and ink.bottom() <= sheet.drawing.height - 9.9
+      expect not (previous is some(left) and left.overlaps(ink))
+      previous = ink
+      cells.get_or_insert(label.at.x.to_int_clamped(0, 999), []).push(label.text)
+    }
+  }
+
+  rows
+}
+
+test "a socket's number stays whole after a name that fills its column" {
+  (near, far) = ("storage-node-07.pod3.fra1.example.net", "leaf-01.pod3.fra1.example.net")
+  rack = "fra1-hall2-row07-cabinet12-network-core"
+  inventory = """
+    rack A height=4 depth=600
+    device {near} at=1 height=1 depth=300
+      face 24 rj45
+    cable X {near}:12 -> {rack}/{far}:48
+    rack {rack} height=4 depth=600
+    device {far} at=1 height=1 depth=300
+      face 48 rj45
+    """
+  expect wrapped_rows(sheets_of(inventory, :a4)).last()
+    == [["X"], ["{near}:12 (U1 front)"], ["{rack}/{far}:", "48 (U1 front)"], ["between racks"]]
+}
+
+test "a range that's too wide for its column breaks after its dash" {
+  inventory = """
+    rack A height=42 depth=800
+    device vm-host-14.fra1 at=1 height=1 depth=700 face-from=9999
+      face 4 rj45
+      back 2 c14
+    """
+  row = wrapped_rows(sheets_of(inventory, each(Paper.a4, :letter))).last() else panic("no list")
+  expect row.last_items(2) == [["9999-", "10002"], ["10003-", "10004"]]
+}
