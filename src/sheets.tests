@@ -1,4 +1,5 @@
 import ./drawing { Label, Mark }
+import ./inventory { FirstNumber }
 import ./leads { Job, Wanted }
 import ./lettering
 import ./panel { Group, Kind, Order, Panels, Row }
@@ -584,4 +585,41 @@ test "a range that's too wide for its column breaks after its dash" {
     """
   row = wrapped_rows(sheets_of(inventory, each(Paper.a4, :letter))).last() else panic("no list")
   expect row.last_items(2) == [["9999-", "10002"], ["10003-", "10004"]]
+}
+
+type Letters = Int where 1 <= it <= 130
+type Unit = Int where 1 <= it <= 1100
+
+// Each digit here is part of a socket's or a unit's number, since the names have none.
+test "the lists have all their text, and split no number, after names of any length" (
+  name_size: Letters,
+  label_size: Letters,
+  first: FirstNumber,
+  unit: Unit,
+  paper: Paper,
+) {
+  set_time_limit(120s)
+  (name, label) = ("x".repeat(name_size), "P".repeat(label_size))
+  inventory = """
+    rack A height={unit + 1} depth=600
+    device {name} at={unit} height=2 depth=600 face-from={first}
+      face 2 lc
+      back 2 lc
+    cable {label} {name}:{first}-{first + 1} -> {name}:{first + 2}-{first + 3}
+    """
+  rows = wrapped_rows(sheets_of(inventory, paper))
+  for lines in rows.flat_map(row => row) {
+    for at in 1..lines.size {
+      expect not (lines[at - 1].bytes.last()?.is_digit() == true and lines[at][0].is_digit())
+    }
+  }
+
+  units = "U{unit}-{unit + 1}"
+  ranges = "{first}-{first + 1} | {first + 2}-{first + 3}"
+  ends =
+    [0, 1, 2, 3].map(at => "{name}:{first + at} ({units} {if at < 2 { "front" } else { "rear" }})")
+  cables =
+    [0, 1, 2, 3].map(at => "{label}-{first + at % 2} | {ends[at]} | {ends[(at + 2) % 4]} | 1.5 m")
+  expect rows.last_items(5).map(row => row.map(lines => lines.join("")).join(" | "))
+    == ["{units} | {name} | full width | 600 mm | front | {ranges}"] + cables
 }
