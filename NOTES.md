@@ -24,6 +24,7 @@
 9. On my sheets, each panel's numbers count up by one from the number that I gave it.
 10. An inventory that uses neither `face-from` nor `back-from` gets the same answers and sheets as it
     did before there were such settings.
+11. Every socket's number on my sheets is whole, on one line.
 
 ## Other rules that a user would notice
 - A unit counts as occupied if any device is in it, however narrow or shallow.
@@ -73,5 +74,7 @@
   Past its first 9999 cables, a range is checked only up to the first that has a socket missing.
 - A socket that has a cable is filled in black, with its number in the colour of its kind. If it's
   hidden, or too small to draw, the mark is only in its detail box.
+- No list splits a unit's number either, or the socket's number at the end of a label such as P-48.
+  A range may break after its dash. A name may break anywhere, even between its own digits.
 - Patch sheets count in "Sheet 2 of 5". Long text on them is wrapped. If a rack's name is too long
   for the heading, it's given in full at the top of the list.

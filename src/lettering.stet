@@ -27,7 +27,7 @@ pub fn width_of(text: Str, size: F64) -> F64 {
   ems * size
 }
 
-// The most whole characters from the start of `pieces` that fit.
+// How many of the first `pieces` fit.
 fn count_fitting(pieces: [Str], size: F64, room: F64) -> Int {
   var used = 0.0
   for count, piece in pieces {
@@ -57,9 +57,29 @@ pub fn fitted(label: Label, room: F64) -> Label {
   Label { ..label, size: smallest_size, text: shortened(label.text, smallest_size, room) }
 }
 
-// Breaks text into lines that fit, after a space where there is one. Nothing is left out.
-pub fn wrapped(text: Str, size: F64, room: F64) -> List<Text> {
-  pieces = unicode.graphemes(text).list()
+// Text that may be wrapped. `name` is the user's own, and may break anywhere. The program's
+// `detail` follows it, and has the numbers that must stay whole.
+pub data Phrase { name: Text = "", detail: Text = "" } where detail.is_ascii()
+
+pub fn Phrase.text(self) -> Text { @name + @detail }
+
+const digits = ascii_set("0123456789")
+
+// What a line can't break inside: each character, and each whole number of the detail.
+fn Phrase.pieces(self) -> List<Str> {
+  var pieces = unicode.graphemes(@name).list(), start = 0
+  while start < @detail.size {
+    end = max(@detail.skip(start, digits), start + 1)
+    pieces.push(@detail[start..end])
+    start = end
+  }
+
+  pieces
+}
+
+// Breaks a phrase into lines that fit, after a space where there is one. Nothing is left out.
+pub fn wrapped(phrase: Phrase, size: F64, room: F64) -> List<Text> {
+  pieces = phrase.pieces()
   var lines = List<Text>(), start = 0
   while start < pieces.size {
     rest = pieces[start..]

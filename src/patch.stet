@@ -1,4 +1,5 @@
 // The patch list of a rack: each cable end that's in it, and how long a cable to pack.
+import ./lettering { Phrase }
 import ./rack { Side }
 import ./report
 import ./site { Cable, Plug, Site }
@@ -105,26 +106,40 @@ fn length_text(halves: Int?) -> Text {
 }
 
 // As it's written in the list of the rack at `home`.
-fn end_text(site: Site, home: Int, plug: Plug) -> Text {
+fn end_phrase(site: Site, home: Int, plug: Plug) -> Phrase {
   device = site.device(plug)
   rack = if plug.rack == home { "" } else { "{site.racks[plug.rack].cabinet.name}/" }
   star = if device.is_place_chosen { "*" } else { "" }
-  "{rack}{device.name}:{plug.socket} ({units_text(device.units)}{star} {facing(site, plug).name})"
+  Phrase {
+    name: "{rack}{device.name}",
+    detail: ":{plug.socket} ({units_text(device.units)}{star} {facing(site, plug).name})",
+  }
 }
 
-pub data Line { label: Text, near: Text, far: Text, length: Text }
+// The labels of a range end in the number of a socket, as P-48 does.
+fn label_phrase(cable: Cable) -> Phrase {
+  for plug in [cable.from, cable.to] {
+    detail = "-{plug.socket}"
+    if cable.label.strip_suffix(detail) is some(name) { return Phrase { name, detail } }
+  }
+
+  Phrase { name: cable.label }
+}
+
+pub data Line { label: Phrase, near: Phrase, far: Phrase, length: Text }
 
 pub fn lines(site: Site, rack: Int) -> List<Line> {
   ends_in(site, rack).map(cable => Line {
-    label: cable.label,
-    near: end_text(site, rack, cable.from),
-    far: end_text(site, rack, cable.to),
+    label: label_phrase(cable),
+    near: end_phrase(site, rack, cable.from),
+    far: end_phrase(site, rack, cable.to),
     length: length_text(length(site, cable)),
   })
 }
 
 fn rack_text(site: Site, rack: Int) -> Text {
-  listed = lines(site, rack).map(line => "{line.label}  {line.near} -> {line.far}  {line.length}")
+  listed = lines(site, rack)
+    .map(line => "{line.label.text()}  {line.near.text()} -> {line.far.text()}  {line.length}")
   body = if listed.is_empty() { "No cables." } else { listed.join("\n") }
   "Rack {site.racks[rack].cabinet.name}\n{body}"
 }

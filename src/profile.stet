@@ -2,7 +2,7 @@
 import ./drawing { Label, Mark, Point, Rect, Style, faint_ink, ink }
 import ./elevation { Frame, cap_height, device_style, name_label, widest_visible }
 import ./geometry { Span }
-import ./lettering { fitted, smallest_size, width_of, wrapped }
+import ./lettering { Phrase, fitted, smallest_size, width_of, wrapped }
 import ./rack { Cabinet, Side }
 import ./view { Patch, Sighting }
 import ./wording { name_text, numbers_text }
@@ -76,7 +76,7 @@ fn numbers_label(seen: Sighting, part: Patch, end: Side, room: Rect) -> Label {
 // those, a name that's too wide can use both lines.
 fn name_lines(name: Label, hidden: [Text], room: F64) -> List<Mark> {
   small = Label { ..name, size: smallest_size }
-  halves = wrapped(name.text, smallest_size, room + width_of(" ", smallest_size))
+  halves = wrapped(Phrase { name: name.text }, smallest_size, room + width_of(" ", smallest_size))
   (first, second) = if not hidden.is_empty() {
     (small, Label { ..small, text: "hides {hidden.join(", ")}", color: faint_ink, is_bold: false })
   } else if halves.size == 2 and halves[0].ends_with(" ") {

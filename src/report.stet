@@ -1,5 +1,6 @@
 // The lists about a rack, which go on its side sheet, and what the check command prints.
 import unicode
+import ./lettering { Phrase }
 import ./rack { Device, Rack }
 import ./space
 import ./view
@@ -33,16 +34,16 @@ pub fn list_order(device: Device) -> (Int, Int, Int) {
 }
 
 // The devices from the top down, with the numbers of the sockets at each end of the rack.
-pub fn device_rows(rack: Rack) -> List<List<Text>> {
+pub fn device_rows(rack: Rack) -> List<List<Phrase>> {
   ordered = rack.devices.sorted_by(device => list_order(device))
   ordered.map(device => [
-    units_text(device.units),
-    name_text(device),
-    across_text(device.across),
-    "{device.depth} mm",
-    "{device.side.name}",
-    numbers_text(view.sockets_toward(device, :front)),
-    numbers_text(view.sockets_toward(device, :rear)),
+    Phrase { detail: units_text(device.units) },
+    Phrase { name: name_text(device) },
+    Phrase { detail: across_text(device.across) },
+    Phrase { detail: "{device.depth} mm" },
+    Phrase { detail: device.side.name },
+    Phrase { detail: numbers_text(view.sockets_toward(device, :front)) },
+    Phrase { detail: numbers_text(view.sockets_toward(device, :rear)) },
   ])
 }
 

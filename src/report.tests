@@ -72,7 +72,7 @@ fn expect_true_devices(plan: Plan, rows: [List<Text>]) {
 fn expect_true_lists(plan: Plan) {
   racks = placement.site_in(plan.text()).racks
   expect_true_spaces(plan, space_rows(racks[0]))
-  expect_true_devices(plan, device_rows(racks[0]))
+  expect_true_devices(plan, device_rows(racks[0]).map(row => row.map(cell => cell.text())))
 
   is_used = List.filled_by(
     plan.height,

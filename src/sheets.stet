@@ -3,6 +3,7 @@ import ./details { Subject }
 import ./drawing { Drawing, Point, Rect }
 import ./elevation { Frame }
 import ./faces
+import ./lettering { Phrase }
 import ./page { Content, Paper }
 import ./patch
 import ./profile
@@ -81,7 +82,7 @@ fn side_contents(rack: Rack, body: Rect) -> List<Content> {
     Table {
       title: if spaces.is_empty() { "No free space" } else { "Free spaces, by usable depth" },
       headings: report.space_headings,
-      rows: spaces,
+      rows: spaces.map(row => row.map(detail => Phrase { detail })),
     },
     Table {
       title: "Devices and their socket numbers",
@@ -97,13 +98,13 @@ fn patch_contents(rack: Rack, lines: [patch.Line], body: Rect) -> List<Content> 
   name = rack.cabinet.name
   var lists = List<Table>()
   if page.heading(rack, body).text != name {
-    lists.push(Table { title: "Rack", headings: ["Full name"], rows: [[name]] })
+    lists.push(Table { title: "Rack", headings: ["Full name"], rows: [[Phrase { name }]] })
   }
 
   lists.push(Table {
     title: "Cables",
     headings: ["Label", "From", "To", "Length"],
-    rows: lines.map(line => [line.label, line.near, line.far, line.length]),
+    rows: lines.map(line => [line.label, line.near, line.far, Phrase { detail: line.length }]),
     has_tick_boxes: true,
   })
 

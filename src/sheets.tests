@@ -583,8 +583,11 @@ test "a range that's too wide for its column breaks after its dash" {
       face 4 rj45
       back 2 c14
     """
-  row = wrapped_rows(sheets_of(inventory, each(Paper.a4, :letter))).last() else panic("no list")
-  expect row.last_items(2) == [["9999-", "10002"], ["10003-", "10004"]]
+  ranges = [Paper.a4, :letter].map(
+    paper => wrapped_rows(sheets_of(inventory, paper)).last()?.last_items(2).list()
+  )
+  expect ranges[0] == [["9999-", "10002"], ["10003-", "10004"]]
+  expect ranges[1] == [["9999-10002"], ["10003-10004"]]
 }
 
 type Letters = Int where 1 <= it <= 130

@@ -1,11 +1,11 @@
 // Tables that run down a column of a sheet, and on to further sheets.
 import ./drawing { Label, Mark, Point, Rect, Style, faint_ink, ink, rule_color }
-import ./lettering { width_of, wrapped }
+import ./lettering { Phrase, width_of, wrapped }
 
 pub data Table {
   title: Text,
   headings: List<Text>,
-  rows: List<List<Text>>,
+  rows: List<List<Phrase>>,
   has_tick_boxes: Bool = false,
 }
 
@@ -26,7 +26,9 @@ fn Table.indent(self) -> F64 {
 fn column_widths(list: Table, total: F64) -> List<F64> {
   var widths = list.headings.map(heading => width_of(heading, text_size))
   for row in list.rows {
-    for at, cell in row { widths[at] = max(widths[at], width_of(cell, text_size)) }
+    for at, cell in row {
+      widths[at] = max(widths[at], width_of(cell.text(), text_size))
+    }
   }
 
   var spare = total - cell_padding * F64(widths.size)
