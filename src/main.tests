@@ -494,3 +494,28 @@ test "every command refuses a number that's on both panels, along with a clash" 
     "line 2: 'host' would have 1-2 on both its face and its back. Change face-from or back-from",
   ])
 }
+
+fn inventory_refusal(name: Str) -> CommandResult {
+  stderr = "racksheets: the sheet {name} would replace the inventory, so nothing was saved\n"
+  CommandResult { exit_code: 3, stderr }
+}
+
+test "draw saves no sheet if a later rack's would replace the inventory" with scenarios {
+  inventory = "rack A height=2 depth=600\nrack B height=4 depth=800\n"
+  scenarios.run(main, autostart: false, files: [("job/b-side.svg", inventory)], () => {
+    expect run_command("draw job/b-side.svg --out ./job") == inventory_refusal("b-side.svg")
+    expect read_file("job/b-side.svg") == inventory and read_file("job/a-front.svg") is none
+    expect run_command("check job/b-side.svg").stdout.starts_with("Rack A: 0U occupied + 2U free")
+  })
+}
+
+test "draw replaces a mere copy of the inventory that has its name" with scenarios {
+  inventory = "rack A height=4 depth=600\n"
+  files = [("a-side.svg", inventory), ("sheets/a-side.svg", inventory)]
+  scenarios.run(main, autostart: false, files: files.map(x => (x.0, x.1.bytes)), () => {
+    expect run_command("draw a-side.svg --out sheets")
+      == CommandResult { stdout: "a-front.svg\na-rear.svg\na-side.svg\n" }
+    expect read_file("a-side.svg") == inventory
+    expect read_file("sheets/a-side.svg")?.contains("<svg") == true
+  })
+}
