@@ -64,6 +64,11 @@ fn save_sheets(site: Site, folder: Path, paper: Paper) {
 }
 
 fn run(command: Command) {
+  // Only draw saves anything, and never to a path that leads to its inventory.
+  claim before io.save(target, _, _) {
+    command is :draw(inventory, _) and io.is_same_file(target, inventory.path()) returned false
+  }
+
   match command {
     :check(inventory) => {
       reports = read_site(inventory.path()).racks.map(rack => report.text(rack))

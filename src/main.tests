@@ -1,5 +1,5 @@
 // These tests run the real main on a simulated machine.
-import server/scenarios { CommandResult, read_file, run_command, write_file }
+import server/scenarios { CommandResult, main_host, read_file, run_command, write_file }
 
 fn with_inventory(text: Str, scene: fn()) {
   scenarios.run(main, autostart: false, files: [("in", text)], scene)
@@ -517,5 +517,43 @@ test "draw replaces a mere copy of the inventory that has its name" with scenari
       == CommandResult { stdout: "a-front.svg\na-rear.svg\na-side.svg\n" }
     expect read_file("a-side.svg") == inventory
     expect read_file("sheets/a-side.svg")?.contains("<svg") == true
+  })
+}
+
+// It has a second sheet of its front view and a patch sheet, and it isn't the first rack.
+const two_racks = """
+  rack A height=1 depth=600
+  rack Row B height=42 depth=600
+  device a height=1 depth=90
+    face 300 lc
+  cable C a:1 -> a:2
+  """
+
+test "draw leaves the inventory alone, whatever it's called and however it's reached"
+    with scenarios {
+  names = [
+    "a-front", "a-rear", "a-side", "row-b-front", "row-b-front-2", "row-b-rear", "row-b-side",
+    "row-b-patch",
+  ].map(name => "{name}.svg")
+  name = each(names + ["a-front-2.svg", "a-patch.svg", "b-side.svg", "A-side.svg", "racks.txt"])
+  (path, out) =
+    each(("job/", "job"), ("./job/", "job/"), ("job/../job/", "/here/job"), ("/here/job/", "job/."))
+  scenarios.run(main, autostart: false, files: [("job/{name}", two_racks)], () => {
+    ran = run_command("draw {path}{name} --out {out} --paper a4")
+    expect read_file("job/{name}") == two_racks
+    if names.has(name) {
+      expect ran == inventory_refusal(name)
+      expect names.all(other => other == name or read_file("job/{other}") is none)
+    } else {
+      expect ran.exit_code == 0 and ran.stdout == names.join("\n") + "\n"
+    }
+  })
+}
+
+test "draw leaves the inventory alone on a disk that ignores case" with scenarios {
+  scenarios.run(main, autostart: false, files: [("A-Side.SVG", fitting)], () => {
+    main_host().edit_disk(disk => { disk.ignores_case = true })
+    expect run_command("draw A-Side.SVG --out .") == inventory_refusal("a-side.svg")
+    expect read_file("A-Side.SVG") == fitting and read_file("a-front.svg") is none
   })
 }

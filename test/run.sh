@@ -43,3 +43,40 @@ if [ "$code" != 0 ] || [ "$saved" -ne 6 ]; then
   echo "with a closed pipe, draw saved $saved of 6 sheets and exited with $code"
   exit 1
 fi
+
+# The inventory has a sheet's name by way of each kind of link. Nothing in job may change.
+expect_untouched() {
+  before=$(ls -i job; cat racks.txt)
+  expect_exit 3 "$PROGRAM" draw "$1" --out "$2"
+  expect_text err b-side.svg
+  if [ -s out ] || [ "$(ls -i job; cat racks.txt)" != "$before" ]; then
+    echo "draw $1 --out $2 saved a sheet, or named one"
+    exit 1
+  fi
+}
+
+mkdir job
+ln -s job linked-job
+ln -s job/b-side.svg linked.txt
+ln racks.txt job/b-side.svg
+expect_untouched racks.txt job
+expect_untouched linked.txt job
+expect_untouched job/b-side.svg linked-job
+expect_untouched linked-job/b-side.svg "$PWD/job"
+expect_untouched /dev/stdin job < job/b-side.svg
+
+mv job/b-side.svg job/racks.txt
+ln -s racks.txt job/b-side.svg
+expect_untouched job/racks.txt job
+ln -sf ../racks.txt job/b-side.svg
+expect_untouched racks.txt job
+
+# A link that has no sheet's name is no obstacle, and neither is an inventory that's piped in.
+mv job/b-side.svg job/link.svg
+expect_exit 0 "$PROGRAM" draw racks.txt --out job
+[ ! -s err ] || { echo "draw complained of a link that isn't a sheet: $(cat err)"; exit 1; }
+cat racks.txt | expect_exit 0 "$PROGRAM" draw /dev/stdin --out job
+
+# README.md gives this limit, and the way round it.
+expect_exit 2 "$PROGRAM" draw job/link.svg --out job
+expect_exit 0 "$PROGRAM" draw job/link.svg --out job/sheets
