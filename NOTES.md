@@ -25,6 +25,7 @@
 10. An inventory that uses neither `face-from` nor `back-from` gets the same answers and sheets as it
     did before there were such settings.
 11. Every socket's number on my sheets is whole, on one line.
+12. No command ever changes my inventory.
 
 ## Other rules that a user would notice
 - A unit counts as occupied if any device is in it, however narrow or shallow.
@@ -48,6 +49,8 @@
   first patch sheet, but never deletes a file. It doesn't warn of those of a rack that was renamed or
   removed, since they may belong to another inventory. It carries on if nobody reads the names that
   it prints, as after `| head`.
+- A hard link to the inventory counts as the inventory. A symbolic link at a sheet's name is never
+  saved through. If it leads to the inventory or out of the folder, `draw` saves no sheet at all.
 - A device whose face and back share a number is named at its line, with those numbers, along with
   all that doesn't fit. So is each cable that wants one of them. A panel with no sockets shares none.
 - The message for an unknown device setting lists `face-from` and `back-from` with the others, in any

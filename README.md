@@ -31,8 +31,16 @@ more detail boxes.
 A taller rack's views are longer than the paper, with no warning. Printing them to fit can take their
 numbers under 2 mm. Patch sheets always fit the paper.
 
+If any sheet would replace the inventory itself, `draw` names that file and saves nothing.
+
+`draw` can't read an inventory that's reached by a link from inside the `--out` folder to somewhere
+outside it, and says "access is denied". Give the path that the link leads to, or save the sheets in
+another folder: if racks.txt is a link to ../racks.txt, use `draw ../racks.txt --out .` or
+`draw racks.txt --out sheets`.
+
 The exit code is 1 for a clash, a faulty cable or a mistake in the inventory, 2 for a wrong command or
-an inventory that can't be read, and 3 if a sheet can't be saved or its name can't be printed.
+an inventory that can't be read, and 3 if a sheet can't be saved, would replace the inventory or can't
+have its name printed.
 
 ## The inventory
 
@@ -137,8 +145,10 @@ Proved:
 - A refusal has a message for every clash in every rack, with both devices' names. Two devices clash
   if both have an `at`, and they overlap wherever their lines let them go. That a refusal names no
   false clash is only tested.
-- No file is written before the inventory is accepted, and none is ever deleted. A sheet does replace
-  any file that has its name.
+- No file is written before the inventory is accepted, and none is ever deleted. A sheet is saved only
+  after the system has said that its path doesn't lead to the inventory. It does replace any other
+  file that has its name. That a run which would replace the inventory saves no sheet at all is only
+  tested.
 - The occupied units are those that have a device, and with the free ones they add up to the height.
 - Each free space is inside the rack, is empty, and reaches the rails that are named for it. No part
   of it could be deeper. All the room that reaches the front or the rear rails is listed once, with

@@ -1,5 +1,6 @@
 // The racksheets command. This is the only module that reads, prints or saves anything.
 import cli
+import file_details
 import io
 import system
 import ./page { Paper }
@@ -30,6 +31,7 @@ Command is cli.Cli
 DrawOptions is cli.Cli { out as "-o --out FOLDER", paper as "--paper" }
 
 data Unreadable { cause: io.Error }
+data WouldReplaceInventory { file_name: Text }
 
 fn complain(message: Str) { Log.line("racksheets: {system.unquoted_line(message)}") }
 
@@ -43,13 +45,37 @@ fn announce(file_name: Str) {
   io.write_stdout("{file_name}\n") catch io.Error { reason: :closed, .. } {}
 }
 
-fn save_sheets(site: Site, folder: Path, paper: Paper) {
+// Where a sheet goes. Fails if that's the inventory.
+fn sheet_path(folder: Path, file_name: Str, inventory: Path) -> Path {
+  path: Path = "{folder}/{file_name}"
+  if io.is_same_file(path, inventory) { fail WouldReplaceInventory { file_name } }
+  path
+}
+
+// A link isn't followed here, since it may lead somewhere that the program can't go.
+fn may_be_inventory(file: Path, inventory: Path) -> Bool {
+  file_details.metadata(file, follow: false)?.kind == :link or io.is_same_file(file, inventory)
+}
+
+fn save_sheets(site: Site, inventory: Path, folder: Path, paper: Paper) {
   io.make_folders(folder)
   earlier = io.list_names(folder)
+
+  // Every sheet's path is tried before the first is saved. That means laying them all out twice, so
+  // it's skipped if no SVG file here could be the inventory.
+  pictures = earlier.filter(name => name.lower_ascii().ends_with(".svg"))
+  if pictures.any(name => may_be_inventory("{folder}/{name}", inventory)) {
+    for at in 0..site.racks.size {
+      for sheet in sheets.draw(site, at, paper) {
+        _ = sheet_path(folder, sheet.file_name, inventory)
+      }
+    }
+  }
+
   for at, rack in site.racks {
     var saved = Set<Text>()
     for sheet in sheets.draw(site, at, paper) {
-      io.save("{folder}/{sheet.file_name}", sheet.drawing.svg())
+      io.save(sheet_path(folder, sheet.file_name, inventory), sheet.drawing.svg())
       announce(sheet.file_name)
       _ = saved.add(sheet.file_name)
     }
@@ -76,7 +102,7 @@ fn run(command: Command) {
     }
     :patch(inventory) => Console.print(patch.text(read_site(inventory.path())))
     :draw(inventory, options) =>
-      save_sheets(read_site(inventory.path()), options.out.path(), options.paper)
+      save_sheets(read_site(inventory.path()), inventory.path(), options.out.path(), options.paper)
   }
 }
 
@@ -91,6 +117,10 @@ fn main() -> u8 {
       Unreadable(unreadable) => {
         complain("{unreadable.cause}")
         return 2
+      }
+      WouldReplaceInventory(sheet) => {
+        complain("the sheet {sheet.file_name} would replace the inventory, so nothing was saved")
+        return 3
       }
       io.Error(cause) => {
         complain("the sheets are incomplete: {cause}")
