@@ -247,6 +247,18 @@ test "the side view has the front on the left, and says what a device hides" {
   expect found(sheet, "east").at.x == found(sheet, "hides west").at.x
 }
 
+test "a hidden device is named on the one that covers it, and not on a small one that's nearer" {
+  inventory = """
+    rack A height=4 depth=600
+    device nas   at=1 height=2 depth=400 width=third align=left
+    device nuc   at=1 height=2 depth=400 width=third align=center
+    device modem at=1 height=1 depth=150 width=third align=right
+    """
+  sheet = sheets_of(inventory, each(Paper.all))[2]
+  expect labels(sheet).count(label => label.text.starts_with("hides")) == 1
+  expect found(sheet, "hides nas").at.x == found(sheet, "nuc").at.x
+}
+
 test "the side view has the numbers of the sockets at each end" {
   sheet = side_sheet(
     "rack A height=1 depth=600\ndevice a at=1 height=1 depth=500 side=rear\nface 8 c13\nback 2 c20"
