@@ -3,7 +3,7 @@
 import ./drawing { Label, Mark, Point, Rect, Style }
 import ./page { Paper }
 import ./placement
-import ./plans { Entry, Plan, Port, Wishes }
+import ./plans { Entry, Plan, Port, Wish, Wishes }
 import ./rack { Side }
 import ./sheets { Sheet }
 import ./view { Viewpoint }
@@ -192,6 +192,61 @@ test "each device is drawn at its own units, width and depth in every view" (
 ) {
   set_time_limit(120s)
   expect_true_sheets(plans.plan_of(wishes), paper)
+}
+
+// How much of `hidden` the other device is in front of in the side view, in units by millimetres.
+fn area_covered(plan: Plan, hidden: Entry, other: Entry) -> Int {
+  if other.left < hidden.right { return 0 }
+  (start, end) = plan.run(hidden, :side)
+  (other_start, other_end) = plan.run(other, :side)
+  units = min(hidden.high, other.high) - max(hidden.low, other.low)
+  max(units, 0) * max(min(end, other_end) - max(start, other_start), 0)
+}
+
+type Step = Int where 0 <= it <= 3
+data Slim { side: Side, level: Step, height: Step, lane: Step, depth: Step }
+type Slims = List<Slim> where it.size <= 7
+
+// Narrow devices in a short rack, whose sizes come in steps, so that they often hide each other
+// and often tie.
+fn huddle_of(slims: Slims) -> Plan {
+  devices = slims.map(slim => Wish {
+    side: slim.side,
+    level: slim.level,
+    height: 1 + slim.height % 3,
+    width: :exact(99),
+    align: :exact(100 * slim.lane),
+    depth: 25 * (1 + slim.depth),
+    order: :rows,
+    face: [],
+    back: [],
+    face_from: none,
+    back_from: none,
+  })
+
+  plans.plan_of(Wishes { height: 2, depth: 150, devices })
+}
+
+test "each hidden device is named once, on the nearest device in sight that covers the most of it" (
+  slims: Slims,
+) {
+  plan = huddle_of(slims)
+  labels = page_of(plan, sheets_of(plan, :a3)[2]).labels
+
+  // A device's own name is on the line above.
+  var named = List<(Text, Text)>()
+  for at, label in labels {
+    names = label.text.strip_prefix("hides ") else continue
+    for name in names.split_text(", ") { named.push((name, labels[at - 1].text)) }
+  }
+
+  in_sight = plan.entries.filter(entry => plan.is_in_sight(entry, :side))
+  expected = plan.entries.filter(entry => not in_sight.has(entry)).map(hidden => {
+    ranked = in_sight.sorted_by(other => (-area_covered(plan, hidden, other), -other.right))
+    (copy hidden.name, copy ranked[0].name)
+  })
+
+  expect named.sorted() == expected
 }
 
 // A socket's number, and the symbol that's drawn just before it.
