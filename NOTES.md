@@ -6,6 +6,8 @@
   forbids moving either. So it's refused as a mistake in the inventory, like two racks with the same
   file names, even though everything fits (rule 2). To allow it, a cable line would have to name the
   panel.
+- Can a device that's behind a hidden one be said to hide it? In the side view it may overlap more of
+  it than any of those in front. "Hides" would be untrue there, so only those in front count.
 
 ## Rules that must always hold
 1. No two devices on my sheets need the same space, and none sticks out of the rack. Two share a
@@ -62,6 +64,9 @@
 - A name that doesn't fit its place loses its middle. The list of devices always has it in full.
 - The side view is from the right, and has its own scale from front to rear, with a ruler. It gives
   socket numbers as ranges, where there's room.
+- In the side view, a wholly hidden device is named once, after "hides", on the device in sight that
+  covers the most of it. On a tie that's the nearest, and then the first in the inventory. Like any
+  name, it's shortened if little of that device shows.
 - The `->` of a cable line is a word of its own. A name may have `/`, `:` or `->` in it, and one that
   could be read as two devices, such as a device 'B/sw' and the 'sw' of rack B, fits more than one.
 - A range has at least two sockets, so `5-5` is a mistake of form.

@@ -91,16 +91,34 @@ fn name_lines(name: Label, hidden: [Text], room: F64) -> List<Mark> {
   ]
 }
 
+// The names of the wholly hidden devices that each sighting is said to hide. Each goes to the
+// device in sight that covers the most of it, and on a tie to the nearest, which is the latest.
+fn hidden_names(sightings: [Sighting]) -> List<List<Text>> {
+  var names = List.filled(sightings.size, List<Text>())
+  for at, hidden in sightings {
+    if not hidden.visible.is_empty() { continue }
+    var hider = at, most = 0
+    for nearer in at + 1..sightings.size {
+      area = sightings[nearer].outline.area_shared_with(hidden.outline)
+      if area >= most and not sightings[nearer].visible.is_empty() {
+        hider = nearer
+        most = area
+      }
+    }
+
+    names[hider].push(name_text(hidden.device))
+  }
+
+  names
+}
+
 // The name goes inside the device, or beside it if it's too shallow. The socket numbers go at its
 // ends, if there's room for both.
-fn labels(frame: Frame, seen: Sighting, all: [Sighting]) -> List<Mark> {
+fn labels(frame: Frame, seen: Sighting, hidden: [Text], all: [Sighting]) -> List<Mark> {
   part = widest_visible(seen) else return []
   inside = frame.rect(part).inset(1.4)
   beside = gap_behind(frame, seen, part.units.end - 1, all).inset(1.0)
   name = name_label(seen, inside, frame.name_size())
-  hidden = all
-    .filter(other => other.visible.is_empty() and other.covers.first() == seen.outline)
-    .map(other => name_text(other.device))
   name_width =
     max(width_of(name.text, name.size), width_of("hides {hidden.join(", ")}", smallest_size))
   is_beside = name_width > inside.width and beside.width > inside.width
@@ -134,5 +152,9 @@ pub fn draw(frame: Frame, cabinet: Cabinet, sightings: [Sighting]) -> List<Mark>
     marks.extend(socket_bars(rect, seen))
   }
 
-  marks + sightings.flat_map(seen => labels(frame, seen, sightings))
+  for at, hidden in hidden_names(sightings) {
+    marks.extend(labels(frame, sightings[at], hidden, sightings))
+  }
+
+  marks
 }

@@ -13,6 +13,11 @@ pub fn Patch.overlaps(self, other: Patch) -> Bool {
   @run.overlaps(other.run) and @units.overlaps(other.units)
 }
 
+pub fn Patch.area_shared_with(self, other: Patch) -> Int {
+  if not @overlaps(other) { return 0 }
+  @run.shared_with(other.run).length() * @units.shared_with(other.units).length()
+}
+
 spec fn Patch.has(self, x: Int, unit: Int) -> Bool {
   @run.start <= x < @run.end and @units.start <= unit < @units.end
 }
