@@ -217,6 +217,43 @@ test "a panel that's too wide or too tall for one box is cut into parts" {
   expect labels(draw(site, 0, :a4)[0]).any(label => label.text.starts_with("A 1/"))
 }
 
+// The size of each number in a box that says "enlarged", after the size that the view gives it, if
+// it has one there. Both are as the SVG has them.
+fn enlargements(sheets: [Sheet]) -> List<(F64?, F64)> {
+  var sizes = List<(F64?, F64)>()
+  for sheet in sheets {
+    var in_view = Map<Text, F64>(), in_box = List<(F64?, F64)>(), is_past_view = false
+    for mark in sheet.drawing.marks {
+      if mark is :box(_, style) and style.stroke == "#b4321e" {
+        is_past_view = true
+        in_box.clear()
+      }
+
+      :label(label) = mark else continue
+      if label.text.ends_with("enlarged") { sizes.extend(in_box) }
+      tooltip = label.tooltip else continue
+      size = label.size.round_to(2)
+      if is_past_view { in_box.push((in_view.get(tooltip), size)) } else { in_view[tooltip] = size }
+    }
+  }
+
+  sizes
+}
+
+fn chassis(rack_height: Int, height: Int, rows: Int, count: Int) -> Text {
+  device = "device chassis at=1 height={height} depth=400"
+  "rack A height={rack_height} depth=600\n{device}\n{"face {count} rj45\n".repeat(rows)}"
+}
+
+// In the last case, the two sizes could differ by too little to show in the SVG.
+test "a tall, crowded panel in a short rack is enlarged" {
+  (paper, rack_height, height, rows, count) =
+    each((Paper.letter, 10, 8, 16, 24), (Paper.a4, 12, 9, 18, 24), (Paper.letter, 10, 8, 16, 28))
+  sizes = enlargements(sheets_of(chassis(rack_height, height, rows, count), paper))
+  expect sizes.size == rows * count
+  for (in_view, in_box) in sizes { expect in_view is some(size) and size < in_box }
+}
+
 test "numbers of five digits can be read in every kind of socket" {
   rows = Kind.all.map(kind => "face 12 {kind.name}\n").join("")
   device = "device a height={each(1, 20)} depth=90 face-from=9999"
