@@ -139,7 +139,8 @@ fn showing_labels(sheet: Sheet) -> List<Label> {
   showing
 }
 
-// Checks that the sheets show just the rack's sockets, each one legibly and at its own end.
+// Checks that the sheets show just the rack's sockets, each one legibly and at its own end, and
+// larger than in the view wherever a box says so.
 fn expect_every_socket_numbered(site: Site, paper: Paper) {
   rack = site.racks[0]
   var expected = Set<(Viewpoint?, Text, Text)>()
@@ -160,7 +161,8 @@ fn expect_every_socket_numbered(site: Site, paper: Paper) {
   }
 
   var printed = Set<(Viewpoint?, Text, Text)>()
-  for sheet in draw(site, 0, paper) {
+  sheets = draw(site, 0, paper)
+  for sheet in sheets {
     showing = showing_labels(sheet)
     for at, label in showing {
       ink = inked(label)
@@ -174,6 +176,7 @@ fn expect_every_socket_numbered(site: Site, paper: Paper) {
   }
 
   expect printed == expected
+  for (in_view, in_box) in enlargements(sheets) { expect (in_view else 0.0) < in_box }
 }
 
 type Count = Int where 1 <= it <= 30
@@ -249,9 +252,32 @@ fn chassis(rack_height: Int, height: Int, rows: Int, count: Int) -> Text {
 test "a tall, crowded panel in a short rack is enlarged" {
   (paper, rack_height, height, rows, count) =
     each((Paper.letter, 10, 8, 16, 24), (Paper.a4, 12, 9, 18, 24), (Paper.letter, 10, 8, 16, 28))
-  sizes = enlargements(sheets_of(chassis(rack_height, height, rows, count), paper))
+  inventory = chassis(rack_height, height, rows, count)
+  sizes = enlargements(sheets_of(inventory, paper))
   expect sizes.size == rows * count
   for (in_view, in_box) in sizes { expect in_view is some(size) and size < in_box }
+  expect_every_socket_numbered(placement.site_in(inventory), paper)
+}
+
+// These panels are about as large as the view can number, and as a box can hold.
+test "each crowded panel that fills a short rack has larger numbers in its boxes" {
+  set_time_limit(120s)
+  (paper, rack_height) = (each(Paper.a4, :letter), each(9..=13))
+  for height in rack_height - 3..=rack_height {
+    for rows in 2 * height..=2 * height + 2 {
+      for count in 22..=30 by 2 {
+        sheets = sheets_of(chassis(rack_height, height, rows, count), paper)
+        sizes = enlargements(sheets)
+        if sizes.is_empty() {
+          expect socket_labels(sheets[0], "chassis").count(label => label.size > 2.499)
+            == rows * count
+        } else {
+          expect sizes.size == rows * count
+          for (in_view, in_box) in sizes { expect (in_view else 0.0) < in_box }
+        }
+      }
+    }
+  }
 }
 
 test "numbers of five digits can be read in every kind of socket" {
