@@ -28,6 +28,7 @@
     did before there were such settings.
 11. Every socket's number on my sheets is whole, on one line.
 12. No command ever changes my inventory.
+13. A box that says "enlarged" has larger numbers than the view.
 
 ## Other rules that a user would notice
 - A unit counts as occupied if any device is in it, however narrow or shallow.
@@ -60,7 +61,8 @@
 - Sockets are schematic: rows line up on the left, and shrink to fit their face. Those that couldn't
   physically fit aren't refused.
 - A panel is crowded if its numbers would be under 2.5 mm. Under 2 mm they're only in its detail
-  box. A panel that's too large for one box is cut into numbered parts.
+  box. A panel is cut into numbered parts if one box would make its numbers too small to read, or a
+  crowded panel's no larger than in the view.
 - A name that doesn't fit its place loses its middle. The list of devices always has it in full.
 - The side view is from the right, and has its own scale from front to rear, with a ruler. It gives
   socket numbers as ranges, where there's room.

@@ -1,5 +1,5 @@
 // Detail boxes, which enlarge the panels that are crowded or hidden in an elevation.
-import ./drawing { Label, Mark, Point, Rect, Style, faint_ink, ink }
+import ./drawing { Label, Mark, Point, Rect, Style, faint_ink, ink, rounded }
 import ./elevation { device_style }
 import ./faces { Obstacle }
 import ./lettering { fitted, smallest_size, width_of }
@@ -14,8 +14,9 @@ pub data Subject {
   sockets: [Socket],
   cabled: Set<Int>,  // The numbers of those that have a cable.
   obstacle: Obstacle,
-  left: Int,       // Orders the panels of one level.
-  pointer: Point,  // Where its leader line starts, at the edge of the rack.
+  crowded_size: F64?,  // The size of the numbers in the view that the box has to enlarge.
+  left: Int,           // Orders the panels of one level.
+  pointer: Point,      // Where its leader line starts, at the edge of the rack.
 }
 
 const usual_scale = 0.34
@@ -65,6 +66,26 @@ fn tile_index(start: Int, whole: F64, room: F64, largest: F64) -> Int {
   (F64(start) / whole * count).floor().to_int() else panic("a box has room for a socket")
 }
 
+// A panel is squeezed to stay in one piece, as long as its numbers can be read. But if that, or
+// cutting it up, wouldn't enlarge them, they get their usual size, however many parts it takes.
+fn scale_in(subject: Subject, room: Rect) -> F64 {
+  number_size = plate.number_size(subject.sockets)
+  usual = max(usual_scale, usual_number / number_size)
+  squeezed = min(usual, plate.scale_to_fit(subject.sockets, room))
+  compact = if squeezed * number_size >= smallest_size {
+    squeezed
+  } else {
+    cut_number / number_size
+  }
+
+  in_view = subject.crowded_size else return compact
+  if rounded(compact * number_size) > rounded(in_view) {
+    compact
+  } else {
+    usual_number / number_size
+  }
+}
+
 fn parts_of(subject: Subject, index: Int, column: Rect) -> List<Part> {
   room = Rect {
     ..column,
@@ -72,11 +93,7 @@ fn parts_of(subject: Subject, index: Int, column: Rect) -> List<Part> {
     height: column.height - title_height - 3.0 * padding,
   }
 
-  // A panel is squeezed to stay in one piece, as long as its numbers can be read.
-  number_size = plate.number_size(subject.sockets)
-  usual = max(usual_scale, usual_number / number_size)
-  squeezed = min(usual, plate.scale_to_fit(subject.sockets, room))
-  scale = if squeezed * number_size >= smallest_size { squeezed } else { cut_number / number_size }
+  scale = scale_in(subject, room)
   tag = tag_of(index)
   groups = tiles(subject.sockets, scale, room)
   List.filled_by(groups.size, at => Part {

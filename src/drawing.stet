@@ -65,7 +65,10 @@ pub type Mark =
   | line(List<Point>, Style)
   | label(Label)
 
-fn number(value: F64) -> Text { value.round_to(2).to_fixed(2).without_trailing_zeros() }
+// A length as the SVG has it.
+pub fn rounded(value: F64) -> F64 { value.round_to(2) }
+
+fn number(value: F64) -> Text { rounded(value).to_fixed(2).without_trailing_zeros() }
 
 fn points_text(points: [Point]) -> Text {
   points.map(point => "{number(point.x)},{number(point.y)}").join(" ")

@@ -13,7 +13,11 @@ pub table Obstacle | text: Str {
   hidden           | "hidden behind other equipment"
 }
 
-pub data Face { marks: List<Mark>, obstacle: Obstacle? = none }
+pub data Face {
+  marks: List<Mark>,
+  obstacle: Obstacle? = none,
+  crowded_size: F64? = none,  // Of its numbers, if it's crowded but still has them.
+}
 
 // Sockets are drawn larger than life, if there's room, until their numbers are this big. A face
 // that has no room for that is crowded.
@@ -90,6 +94,6 @@ pub fn draw(frame: Frame, seen: Sighting, sockets: [Socket], cabled: Set<Int>) -
   marks.push(:label(name))
 
   if drawn.is_covered { return Face { marks, obstacle: :partly_hidden } }
-  is_crowded = layout.scale < comfortable_scale(sockets)
-  Face { marks, obstacle: if is_crowded { :crowded } else { none } }
+  if layout.scale >= comfortable_scale(sockets) { return Face { marks } }
+  Face { marks, obstacle: :crowded, crowded_size: drawn.number_size }
 }

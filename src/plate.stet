@@ -88,7 +88,8 @@ const smallest_scale = 0.03
 
 pub data Plate {
   marks: List<Mark>,
-  is_covered: Bool,  // Something is in front of a socket, which has no number.
+  is_covered: Bool,          // Something is in front of a socket, which has no number.
+  number_size: F64? = none,  // It's none if the numbers are left out.
 }
 
 // The numbers are left out if they'd be too small to read.
@@ -108,7 +109,13 @@ pub fn draw(
   }
 
   size = min(number_size(sockets) * layout.scale, largest_number)
-  var plate = Plate { marks: [], is_covered: false }
+  is_legible = size >= smallest_size
+  var plate = Plate {
+    marks: [],
+    is_covered: false,
+    number_size: if is_legible { size } else { none },
+  }
+
   for socket in sockets {
     kind = socket.position.kind
     rect = layout.place(real_rect(socket))
@@ -116,7 +123,7 @@ pub fn draw(
     plate.marks.push(symbol(kind, rect, is_ghost, has_cable))
     if covers.any(cover => cover.overlaps(rect)) {
       plate.is_covered = true
-    } else if size >= smallest_size {
+    } else if is_legible {
       plate.marks.push(:label(Label {
         text: "{socket.number}",
         at: rect.at(0.5, if kind.outline is :jack { 0.45 } else { 0.5 }),

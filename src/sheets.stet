@@ -62,6 +62,7 @@ fn end_contents(
         sockets,
         cabled,
         obstacle,
+        crowded_size: face.crowded_size,
         left: seen.outline.run.start,
         pointer,
       })
