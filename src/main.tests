@@ -557,3 +557,20 @@ test "draw leaves the inventory alone on a disk that ignores case" with scenario
     expect read_file("A-Side.SVG") == fitting and read_file("a-front.svg") is none
   })
 }
+
+test "every command gives both faults of a device that's too deep and too high" with scenarios {
+  expect_refused("rack A height=4 depth=600\ndevice s at=4 height=2 depth=700\n", [
+    "line 2: 's' is 700 mm deep, but rack 'A' has 600 mm",
+    "line 2: 's' needs U4-5, but rack 'A' ends at U4",
+  ])
+}
+
+test "a device whose align is left open gets both faults too" with scenarios {
+  expect_refused(
+    "rack A height=6 depth=600\ndevice ups at=5 height=3 depth=601 width=half side=rear\n",
+    [
+      "line 2: 'ups' is 601 mm deep, but rack 'A' has 600 mm",
+      "line 2: 'ups' needs U5-7, but rack 'A' ends at U6",
+    ],
+  )
+}
