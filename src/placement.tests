@@ -122,6 +122,45 @@ test "two devices are said to clash exactly if they can't be put apart" (wanted:
   expect named == expected
 }
 
+// The rack is a unit lower and a cell shallower than the grid, so devices stick out either way or
+// both, among others that clash.
+test "each way that a device sticks out is named at its line, with its depth first" (
+  wanted: Wanted,
+  lacks_level: Bool,
+) {
+  var text = "rack A height=5 depth=500\n", expected = List<(Int, Text)>()
+  for at, (sketch, has_align) in wanted {
+    Device { units, across, depth, side, .. } = sketch.device()
+    has_level = at > 0 or not lacks_level
+    text.add(
+      "device d{at} height={units.length()} width={across.length()} depth={depth} side={side.name}"
+    )
+    if has_level { text.add(" at={units.start}") }
+    text.add(if has_align { " align={across.start}\n" } else { "\n" })
+    if has_level and depth == 600 {
+      expected.push((at + 2, "'d{at}' is 600 mm deep, but rack 'A' has 500 mm"))
+    }
+
+    if has_level and units.has(6) {
+      expected.push((at + 2, "'d{at}' needs {units_text(units)}, but rack 'A' ends at U5"))
+    }
+  }
+
+  var named = List<(Int, Text)>()
+  _ = site_in(text) catch refusal {
+    for problem in refusal.problems {
+      if problem.message.contains("but rack") { named.push((problem.line, problem.message)) }
+    }
+  }
+
+  expect named == expected
+}
+
+test "a device with no level that's too deep and too high only finds no room" {
+  expect outcome(["s height=4 depth=700"])
+    == "'s' (4U, 450 mm wide, 700 mm deep) finds no room at the front of rack 'A'"
+}
+
 test "a device whose face and back share a number is refused, and one whose panels only meet isn't" {
   rows = "\nface 4 lc\nback 2 lc"
   (back_from, shared) = each((3, ""), (4, "5"), (5, "5-6"), (7, "7-8"), (8, "8"), (9, ""))
