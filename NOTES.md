@@ -44,7 +44,8 @@
 - A device that finds no room is reported as that, with the others at its level if it has one. It's
   only said to clash with a device that no choice of a missing `align` could get it clear of.
 - A mistake of form stops the reading at its line. Once the form is right, all that doesn't fit is
-  reported together.
+  reported together. A device with an `at` that's too deep and too high gets both messages, with the
+  depth first.
 - Lines end with LF or CR LF. Any other line break inside a line is a mistake, even in a comment.
 - Two devices may have the same name. Two racks may not have names that differ only in case,
   punctuation or symbols, since their files would have the same names.

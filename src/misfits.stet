@@ -68,17 +68,23 @@ fn clash_problem(cabinet: Cabinet, first: Item, second: Item) -> Problem? {
   Problem { line: second.line, message: "{pair}: their widths overlap by {width} mm, and {depths}" }
 }
 
-// Widths and offsets are checked as they're read, so only the depth or the height can be at fault.
-fn sticking_out_problem(cabinet: Cabinet, item: Item) -> Problem? {
-  device = try furthest_left(item)
-  if cabinet.holds(device.body(cabinet)) { return none }
-  message = if device.depth > cabinet.depth {
-    "'{device.name}' is {device.depth} mm deep, but rack '{cabinet.name}' has {cabinet.depth} mm"
-  } else {
-    "'{device.name}' needs {units_text(device.units)}, but rack '{cabinet.name}' ends at U{cabinet.height}"
+// Widths and offsets are checked as they're read, so a device that sticks out and isn't too deep
+// must be too high.
+fn sticking_out_problems(cabinet: Cabinet, item: Item) -> List<Problem> {
+  device = furthest_left(item) else return []
+  if cabinet.holds(device.body(cabinet)) { return [] }
+  var faults = List<Text>()
+  if device.depth > cabinet.depth {
+    faults.push("is {device.depth} mm deep, but rack '{cabinet.name}' has {cabinet.depth} mm")
   }
 
-  Problem { line: device.line, message }
+  if faults.is_empty() or device.units.end - 1 > cabinet.height {
+    faults.push(
+      "needs {units_text(device.units)}, but rack '{cabinet.name}' ends at U{cabinet.height}"
+    )
+  }
+
+  faults.map(fault => Problem { line: device.line, message: "'{device.name}' {fault}" })
 }
 
 fn no_room_problem(listing: Listing, item: Item) -> Problem {
@@ -114,8 +120,9 @@ pub fn explain(listing: Listing, left_over: [Item]) -> List<Problem> {
       explained.is_empty() and all_fit(cabinet, given_places(items)[..at])
     }
 
-    if sticking_out_problem(cabinet, item) is some(problem) {
-      problems.push(problem)
+    sticking_out = sticking_out_problems(cabinet, item)
+    if not sticking_out.is_empty() {
+      problems.extend(sticking_out)
       _ = explained.add(item.line)
     }
 
