@@ -1,11 +1,6 @@
 # Notes
 
 ## Open questions about the spec
-- What if `back-from` gives the back a number that the face has too, as on a server with a 1 on each
-  panel? The ticket allows any start, but rule 5 forbids two sockets with one number, and rule 9
-  forbids moving either. So it's refused as a mistake in the inventory, like two racks with the same
-  file names, even though everything fits (rule 2). To allow it, a cable line would have to name the
-  panel.
 - Can a device that's behind a hidden one be said to hide it? In the side view it may overlap more of
   it than any of those in front. "Hides" would be untrue there, so only those in front count.
 
@@ -13,7 +8,7 @@
 1. No two devices on my sheets need the same space, and none sticks out of the rack. Two share a
    level only if their widths or their depths leave room for both.
 2. I'm told of every clash, with both devices' names, and a rack is never refused if everything
-   fits where I put it and no cable is faulty.
+   fits where I put it, no cable is faulty and no device has a number on both of its panels.
 3. Occupied and free units add up to the rack's height.
 4. A space that's listed as free really is empty, to the depth that's listed.
 5. Every socket is numbered somewhere, large enough to read. It has the same number in every view,
@@ -25,7 +20,8 @@
    exactly those sockets.
 9. On my sheets, each panel's numbers count up by one from the number that I gave it.
 10. An inventory that uses neither `face-from` nor `back-from` gets the same answers and sheets as it
-    did before there were such settings.
+    did before there were such settings. That gives way to rules 11 to 13, and to the lines below on
+    wrapped lists, on "hides" and on a device that's too deep and too high.
 11. Every socket's number on my sheets is whole, on one line.
 12. No command ever changes my inventory.
 13. A box that says "enlarged" has larger numbers than the view.
@@ -58,7 +54,7 @@
 - A device whose face and back share a number is named at its line, with those numbers, along with
   all that doesn't fit. So is each cable that wants one of them. A panel with no sockets shares none.
 - The message for an unknown device setting lists `face-from` and `back-from` with the others, in any
-  inventory. That's the one exception to rule 10, since the old list would be untrue.
+  inventory. Rule 10 gives way to that too, since the old list would be untrue.
 - Sockets are schematic: rows line up on the left, and shrink to fit their face. Those that couldn't
   physically fit aren't refused.
 - A panel is crowded if its numbers would be under 2.5 mm. Under 2 mm they're only in its detail

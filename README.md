@@ -177,6 +177,11 @@ Only tested, on examples and on generated inventories:
 - That each socket is drawn with its own number, at the right end of the rack and in its listed row
   and column, that the number is uncovered, and that its type is at least 2 mm. The widths of text
   are estimates for Arial.
+- That a box that says "enlarged" has larger numbers than the view.
+- That no list splits a socket's or a unit's number across two lines.
+- That the side view names each wholly hidden device once, on the one in sight that covers the most
+  of it.
+- That a device with an `at` gets a message for each way that it sticks out.
 - That a device whose place was chosen has its star wherever its name is printed in full.
 - That the words in the lists of spaces and devices say what was worked out.
 - That just the faulty cables are named, each at its line, so that a sound one is never refused.
