@@ -1,9 +1,5 @@
 # Notes
 
-## Open questions about the spec
-- Can a device that's behind a hidden one be said to hide it? In the side view it may overlap more of
-  it than any of those in front. "Hides" would be untrue there, so only those in front count.
-
 ## Rules that must always hold
 1. No two devices on my sheets need the same space, and none sticks out of the rack. Two share a
    level only if their widths or their depths leave room for both.
@@ -11,77 +7,79 @@
    fits where I put it, no cable is faulty and no device has a number on both of its panels.
 3. Occupied and free units add up to the rack's height.
 4. A space that's listed as free really is empty, to the depth that's listed.
-5. Every socket is numbered somewhere, large enough to read. It has the same number in every view,
-   and no other socket of its device has that number.
+5. Each panel's numbers count up by one from the number that I gave it, and no two sockets of a
+   device have the same number. Every socket is numbered somewhere, large enough to read. Wherever
+   its number is on my sheets, it's the same, and it's whole, on one line.
 6. What's on my left at the front is on my right at the rear, and I'm shown just what I could see
    from where I stand.
 7. Every cable joins two sockets that exist, and no socket has two cables.
 8. Every cable is listed from both ends, with the same label, sockets and length, and the sheets mark
    exactly those sockets.
-9. On my sheets, each panel's numbers count up by one from the number that I gave it.
-10. An inventory that uses neither `face-from` nor `back-from` gets the same answers and sheets as it
-    did before there were such settings. That gives way to rules 11 to 13, and to the lines below on
-    wrapped lists, on "hides" and on a device that's too deep and too high.
-11. Every socket's number on my sheets is whole, on one line.
-12. No command ever changes my inventory.
-13. A box that says "enlarged" has larger numbers than the view.
+9. No command ever changes my inventory.
+10. A box that says "enlarged" has larger numbers than the view.
 
 ## Other rules that a user would notice
-- A unit counts as occupied if any device is in it, however narrow or shallow.
-- A device is ghosted if it starts more than 150 mm in from the viewer's edge of the rack. So the
-  back of a server that nearly fills the rack's depth is drawn solid.
-- Listed free spaces don't overlap. Neighbours are joined only if they have the same depth, so two
-  that are listed apart may still take one taller or wider device, at the lesser depth.
-- The room between a front device and a rear one isn't a free space, since it has no rails.
-- Devices with a full position are placed first, then those with only a level, and then the rest.
-  Each takes the first place with room, and nothing is moved afterward to make room for a later one.
-  So a rack may be refused though another arrangement would fit. A place that the program chose has
-  a star on the sheets.
-- A device that finds no room is reported as that, with the others at its level if it has one. It's
-  only said to clash with a device that no choice of a missing `align` could get it clear of.
-- A mistake of form stops the reading at its line. Once the form is right, all that doesn't fit is
-  reported together. A device with an `at` that's too deep and too high gets both messages, with the
-  depth first.
+
+### Reading the inventory
 - Lines end with LF or CR LF. Any other line break inside a line is a mistake, even in a comment.
+- A mistake of form stops the reading at its line. Once the form is right, all the other problems are
+  reported together: those of the racks first, then the repeated numbers, and then the cables.
+- The message for an unknown setting lists all the known ones.
 - Two devices may have the same name. Two racks may not have names that differ only in case,
   punctuation or symbols, since their files would have the same names.
-- `draw` replaces a rack's earlier sheets. It warns of any that the rack no longer needs, even its
-  first patch sheet, but never deletes a file. It doesn't warn of those of a rack that was renamed or
-  removed, since they may belong to another inventory. It carries on if nobody reads the names that
-  it prints, as after `| head`.
-- A hard link to the inventory counts as the inventory. A symbolic link at a sheet's name is never
-  saved through. If it leads to the inventory or out of the folder, `draw` saves no sheet at all.
-- A device whose face and back share a number is named at its line, with those numbers, along with
-  all that doesn't fit. So is each cable that wants one of them. A panel with no sockets shares none.
-- The message for an unknown device setting lists `face-from` and `back-from` with the others, in any
-  inventory. Rule 10 gives way to that too, since the old list would be untrue.
-- Sockets are schematic: rows line up on the left, and shrink to fit their face. Those that couldn't
+- A device whose face and back share a number is named at its line, with those numbers. So is each
+  cable that wants one of them. A panel with no sockets shares none.
+
+### Places and free spaces
+- Devices with a full position are placed first, then those with only a level, and then the rest.
+  Each takes the first place with room, and nothing is moved afterward to make room for a later one.
+  A place that the program chose has a star on the sheets.
+- A device that finds no room is reported as that, with the others at its level if it has one. It's
+  only said to clash with a device that no choice of a missing `align` could get it clear of.
+- A device with an `at` that's too deep and too high gets both messages, with the depth first.
+- Listed free spaces don't overlap. Neighbours are joined only if they have the same depth, so two
+  that are listed apart may still take one taller or wider device, at the lesser depth.
+
+### Cables
+- The `->` of a cable line is a word of its own. A name may have `/`, `:` or `->` in it, and one that
+  could be read as two devices, such as a device 'B/sw' and the 'sw' of rack B, fits more than one.
+- A cable line may join two devices that are both in other racks. It's listed only where its ends are.
+- Labels that differ in case are different.
+- A range has at least two sockets, so `5-5` is a mistake of form. It stands for separate cables, each
+  with its own label and its own messages, so other lines may have the label P as well as the range
+  that makes P-5. It may run from one panel on to the other, and its cables in any gap between their
+  numbers are faulty. Past its first 9999 cables, it's checked only up to the first that has a socket
+  missing.
+- A faulty cable still takes its label and any socket that was found, so a later cable that wants one
+  is named too.
+- The message for a missing socket gives the device's numbers, lowest first. The two panels make one
+  range if there's no gap between them, whichever is lower.
+
+### The sheets
+- Sockets are schematic: rows line up on the left, and shrink to fit their panel. Those that couldn't
   physically fit aren't refused.
 - A panel is crowded if its numbers would be under 2.5 mm. Under 2 mm they're only in its detail
   box. A panel is cut into numbered parts if one box would make its numbers too small to read, or a
   crowded panel's no larger than in the view.
-- A name that doesn't fit its place loses its middle. The list of devices always has it in full.
+- A socket that has a cable has its number in the colour of its kind. If it's hidden, or too small to
+  draw, it's filled in only in its detail box.
 - The side view is from the right, and has its own scale from front to rear, with a ruler. It gives
   socket numbers as ranges, where there's room.
 - In the side view, a wholly hidden device is named once, after "hides", on the device in sight that
-  covers the most of it. On a tie that's the nearest, and then the first in the inventory. Like any
-  name, it's shortened if little of that device shows.
-- The `->` of a cable line is a word of its own. A name may have `/`, `:` or `->` in it, and one that
-  could be read as two devices, such as a device 'B/sw' and the 'sw' of rack B, fits more than one.
-- A range has at least two sockets, so `5-5` is a mistake of form.
-- A range may run from one panel on to the other. Where there's a gap between their numbers, its
-  cables in the gap are faulty.
-- The message for a missing socket gives the device's numbers, lowest first. The two panels make one
-  range if there's no gap between them, whichever is lower.
-- Labels that differ in case are different. A range uses only its cables' labels, such as P-5, so
-  other lines may have the label P too.
-- A cable line may join two devices that are both in other racks. It's listed only where its ends are.
-- Each cable of a range gets its own messages, which come after those of the racks. A faulty cable
-  still takes its label and any socket that was found, so a later cable that wants one is named too.
-  Past its first 9999 cables, a range is checked only up to the first that has a socket missing.
-- A socket that has a cable is filled in black, with its number in the colour of its kind. If it's
-  hidden, or too small to draw, the mark is only in its detail box.
-- No list splits a unit's number either, or the socket's number at the end of a label such as P-48.
-  A range may break after its dash. A name may break anywhere, even between its own digits.
-- Patch sheets count in "Sheet 2 of 5". Long text on them is wrapped. If a rack's name is too long
-  for the heading, it's given in full at the top of the list.
+  covers the most of it. Only a device in front of it can be said to hide it. On a tie that's the
+  nearest, and then the first in the inventory. Like any name, it's shortened if little of that device
+  shows.
+- A name that doesn't fit its place loses its middle. The list of devices always has it in full, and
+  a patch list begins with its rack's name in full if that's too long for the heading.
+- The lists wrap long text. A name may break anywhere, even between its own digits, and a range may
+  break after its dash. A unit's number is never split, and nor is the socket's number at the end of a
+  label such as P-48.
+- Patch sheets count in "Sheet 2 of 5".
+
+### Saving
+- `draw` replaces a rack's earlier sheets. It warns of any that the rack no longer needs, even its
+  first patch sheet. It doesn't warn of those of a rack that was renamed or removed, since they may
+  belong to another inventory.
+- `draw` carries on if nobody reads the names that it prints, as after `| head`.
+- A hard link to the inventory counts as the inventory. A symbolic link at a sheet's name is never
+  saved through. If it leads to the inventory or out of the folder, `draw` saves no sheet at all.
