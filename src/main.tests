@@ -574,3 +574,96 @@ test "a device whose align is left open gets both faults too" with scenarios {
     ],
   )
 }
+
+test "check says where it put each device whose place was left open" with scenarios {
+  inventory = """
+    rack Comms A height=6 depth=600
+    device server at=1 height=2 depth=500
+    device pdu height=1 depth=100 side=rear
+    device modem height=1 depth=160 width=third align=center
+    device fw-a at=4 height=1 depth=240 width=half
+    device fw-b at=4 height=1 depth=240 width=half align=left
+    """
+  stdout = """
+    Rack Comms A: 4U occupied + 2U free = 6U
+    Placed 'pdu' at U1, full width
+    Placed 'modem' at U3, middle third
+    Placed 'fw-a' at U4, right half
+    Usable depth  Units  Height  Width         Mount from
+          600 mm  U5-6       2U  full width    either side
+          600 mm  U3         1U  left third    either side
+          600 mm  U3         1U  right third   either side
+          440 mm  U3         1U  middle third  rear
+          360 mm  U4         1U  full width    rear
+          100 mm  U2         1U  full width    rear
+
+    """
+  with_inventory(inventory, () => { expect run_command("check in") == CommandResult { stdout } })
+}
+
+test "check reads a file from Windows, and lists no room between two devices" with scenarios {
+  lines = [
+    "\u{feff}# Upstairs",
+    "rack A height=1U depth=1000mm",
+    "device Shelf #2 height=1U depth=50mm # by the door",
+    "device pdu at=1U height=1 depth=50 side=rear",
+  ]
+  stdout =
+    "Rack A: 1U occupied + 0U free = 1U\nPlaced 'Shelf #2' at U1, full width\nNo free space.\n"
+  with_inventory(lines.join("\r\n") + "\r\n", () => {
+    expect run_command("check in") == CommandResult { stdout }
+  })
+}
+
+test "every command refuses two devices that are a millimetre too deep together" with scenarios {
+  inventory = """
+    rack A height=4 depth=600
+    device server at=1 height=2 depth=500
+    device pdu at=2 height=1 depth=101 side=rear
+    """
+  expect_refused(inventory, [
+    "line 3: 'pdu' clashes with 'server' (line 2) at U2: their widths overlap by 450 mm, and their depths add up to 601 mm in a rack of 600 mm",
+  ])
+}
+
+test "every command refuses a third half-width device at one level" with scenarios {
+  devices = ["a", "b", "c"].map(name => "device fw-{name} at=2 height=1 depth=240 width=half\n")
+  expect_refused("rack A height=4 depth=600\n{devices.join("")}", [
+    "line 4: 'fw-c' (1U, 225 mm wide, 240 mm deep) finds no room at U2 beside 'fw-a' (line 2), 'fw-b' (line 3). If they can all fit, give each an align",
+  ])
+}
+
+test "draw names a view's second sheet before the next view" with scenarios {
+  chassis = "device chassis at=1 height=8 depth=400\n{"face 24 rj45\n".repeat(16)}"
+  stdout = "büro-2-front.svg\nbüro-2-front-2.svg\nbüro-2-rear.svg\nbüro-2-side.svg\n"
+  with_inventory("rack Büro/2 height=10 depth=600\n{chassis}", () => {
+    expect run_command("draw in --out sheets --paper letter") == CommandResult { stdout }
+  })
+}
+
+test "draw points out the sheet after the last of a long patch list" with scenarios {
+  inventory = """
+    rack A height=4 depth=600
+    device panel at=4 height=1 depth=90
+      face 24 rj45
+      face 24 rj45
+    device sw at=3 height=1 depth=300
+      face 24 rj45
+      face 24 rj45
+    cable P panel:1-48 -> sw:1-48
+    """
+  files = [("in", inventory), ("sheets/a-patch-4.svg", "old\n")]
+  scenarios.run(main, autostart: false, files: files.map(x => (x.0, x.1.bytes)), () => {
+    expect run_command("draw in --out sheets --paper letter") == CommandResult {
+      stdout: "a-front.svg\na-rear.svg\na-side.svg\na-patch.svg\na-patch-2.svg\na-patch-3.svg\n",
+      stderr: "racksheets: a-patch-4.svg is left from an earlier run, and is out of date\n",
+    }
+  })
+}
+
+test "draw says so if the inventory is missing" with scenarios {
+  stderr = "racksheets: \"missing.txt\": no such file or folder\n"
+  with_inventory(fitting, () => {
+    expect run_command("draw missing.txt --out sheets") == CommandResult { exit_code: 2, stderr }
+  })
+}
