@@ -82,7 +82,7 @@ fn save_sheets(site: Site, inventory: Path, folder: Path, paper: Paper) {
 
     // A rack may need fewer sheets than it did, and an old one mustn't be printed with the rest.
     for name in earlier {
-      if sheets.is_further_sheet(rack, name) and not saved.has(name) {
+      if sheets.is_sheet_name(rack, name) and not saved.has(name) {
         complain("{name} is left from an earlier run, and is out of date")
       }
     }

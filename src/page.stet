@@ -1,4 +1,4 @@
-// The paper, and the title and the key that every sheet has.
+// The paper, the four kinds of sheet, and the title and the key that every sheet has.
 import ./drawing { Drawing, Label, Mark, Point, Rect, Style, faint_ink, ink, rule_color }
 import ./elevation { device_style }
 import ./lettering { fitted, width_of }
@@ -6,7 +6,6 @@ import ./panel { Kind }
 import ./plate
 import ./rack { Cabinet, Rack }
 import ./report
-import ./view { Viewpoint }
 
 pub table Paper | width: F64 | height: F64 {
   a3            | 297.0      | 420.0
@@ -15,36 +14,31 @@ pub table Paper | width: F64 | height: F64 {
   tabloid       | 279.4      | 431.8
 }
 
+// All the ways that sheets differ, apart from what sheets.stet draws on them. A rack's sheets come
+// in this order, and have the kind's name in their titles and in their files' names. One that shows
+// the rack grows with it, and has a key to its colours and its sockets.
+pub table SheetKind | noun: Str | shows_rack: Bool | marks_cables: Bool | explanation: Str {
+  front             | "view"    | true             | true               | "As seen from the front"
+  rear              | "view"    | true             | true               | "As seen from behind, so left and right are mirrored"
+  side              | "view"    | true             | false              | "As seen from the right-hand side"
+  patch             | "list"    | false            | false              | "Each cable is listed from both ends"
+}
+
 const margin = 10.0
 const header_height = 19.0
 const footer_height = 15.0
 
-// The part of a sheet between its title and its key.
-pub fn usual_body(paper: Paper) -> Rect {
+// The part of a sheet between its title and its key. It runs past the end of the paper if it shows
+// a rack that's too tall to be read otherwise.
+pub fn body(paper: Paper, kind: SheetKind, cabinet: Cabinet) -> Rect {
+  on_paper = paper.height - 2.0 * margin - header_height - footer_height
+  rack_needs = F64(cabinet.height) * elevation.smallest_unit_height + 2.0 * elevation.cap_height
   Rect {
     x: margin,
     y: margin + header_height,
     width: paper.width - 2.0 * margin,
-    height: paper.height - 2.0 * margin - header_height - footer_height,
+    height: if kind.shows_rack { max(on_paper, rack_needs) } else { on_paper },
   }
-}
-
-// A view's body runs past the end of the paper for a rack that's too tall to be read otherwise.
-pub fn body(paper: Paper, cabinet: Cabinet) -> Rect {
-  usual = usual_body(paper)
-  least = F64(cabinet.height) * elevation.smallest_unit_height + 2.0 * elevation.cap_height
-  Rect { ..usual, height: max(usual.height, least) }
-}
-
-table explanation(from: Viewpoint) -> Str {
-  :front => "As seen from the front"
-  :rear  => "As seen from behind, so left and right are mirrored"
-  :side  => "As seen from the right-hand side"
-}
-
-// What a sheet is called, in its title and its file's name. A patch list has no viewpoint.
-pub fn topic(from: Viewpoint?) -> Text {
-  if from is some(viewpoint) { viewpoint.name } else { "patch" }
 }
 
 const heading_size = 9.0
@@ -58,16 +52,10 @@ pub fn heading(rack: Rack, area: Rect) -> Label {
   )
 }
 
-fn header(rack: Rack, from: Viewpoint?, area: Rect, counter: Str) -> List<Mark> {
+fn header(rack: Rack, kind: SheetKind, area: Rect, counter: Str) -> List<Mark> {
   name = heading(rack, area)
   left = name.at
   right = Point { ..left, x: area.right() }
-  about = if from is some(viewpoint) {
-    explanation(viewpoint)
-  } else {
-    "Each cable is listed from both ends"
-  }
-
   summary = "{rack.cabinet.depth} mm deep  ·  {report.tally_text(rack)}"
   small = Label {
     text: summary,
@@ -78,7 +66,7 @@ fn header(rack: Rack, from: Viewpoint?, area: Rect, counter: Str) -> List<Mark> 
 
   note = Label {
     ..small,
-    text: "{about}  ·  {counter}",
+    text: "{kind.explanation}  ·  {counter}",
     at: Point { ..small.at, x: right.x },
     anchor: :end,
   }
@@ -88,7 +76,7 @@ fn header(rack: Rack, from: Viewpoint?, area: Rect, counter: Str) -> List<Mark> 
     :label(name),
     :label(Label {
       ..name,
-      text: topic(from).upper_ascii(),
+      text: kind.name.upper_ascii(),
       at: right,
       size: heading_size,
       anchor: :end,
@@ -102,25 +90,30 @@ fn header(rack: Rack, from: Viewpoint?, area: Rect, counter: Str) -> List<Mark> 
   ]
 }
 
-// A patch list needs only the note on stars.
-fn key(area: Rect, content: Content) -> List<Mark> {
-  rule_y = area.bottom() + 2.5
-  rule = [Point { x: area.x, y: rule_y }, Point { x: area.right(), y: rule_y }]
-  var marks: List<Mark> = [:line(rule, Style { stroke: rule_color })]
-  entries = [
+// What each fill in a drawing of the rack means.
+fn fill_meanings() -> List<(Text, Style)> {
+  [
     ("Front-mounted", device_style(:front, false)),
     ("Rear-mounted", device_style(:rear, false)),
     ("Further in, seen through a gap", Style { ..device_style(:front, true), fill: "#f7f7f7" }),
     ("Free unit", Style { fill: elevation.free_fill, stroke: rule_color }),
   ]
+}
+
+fn key(kind: SheetKind, area: Rect, has_cables: Bool) -> List<Mark> {
+  rule_y = area.bottom() + 2.5
+  rule = [Point { x: area.x, y: rule_y }, Point { x: area.right(), y: rule_y }]
+  var marks: List<Mark> = [:line(rule, Style { stroke: rule_color })]
   var at = Point { x: area.x, y: rule_y + 3.0 }
-  for (text, style) in entries.filter(_ => content.from is not none) {
-    marks.push(:box(Rect { x: at.x, y: at.y - 1.4, width: 5.0, height: 2.8 }, style))
-    marks.push(:label(Label { text, at: Point { ..at, x: at.x + 6.0 }, size: 2.3 }))
-    at.x += 10.0 + width_of(text, 2.3)
+  if kind.shows_rack {
+    for (text, style) in fill_meanings() {
+      marks.push(:box(Rect { x: at.x, y: at.y - 1.4, width: 5.0, height: 2.8 }, style))
+      marks.push(:label(Label { text, at: Point { ..at, x: at.x + 6.0 }, size: 2.3 }))
+      at.x += 10.0 + width_of(text, 2.3)
+    }
   }
 
-  if content.has_marked_sockets {
+  if kind.marks_cables and has_cables {
     text = "Socket with a cable"
     marks.push(
       plate.symbol(:rj45, Rect { x: at.x, y: at.y - 1.4, width: 3.0, height: 2.8 }, false, true)
@@ -158,19 +151,25 @@ fn socket_key(rack: Rack, area: Rect) -> List<Mark> {
   marks
 }
 
-// What's between the title and the key of one sheet.
-pub data Content { from: Viewpoint?, marks: List<Mark>, has_marked_sockets: Bool = false }
+// What's between the title and the key of one sheet, and the body that it was laid out in.
+pub data Content { kind: SheetKind, body: Rect, marks: List<Mark> }
 
-pub fn finish(paper: Paper, rack: Rack, content: Content, number: Int, count: Int) -> Drawing {
-  is_view = content.from is not none
-  area = if is_view { body(paper, rack.cabinet) } else { usual_body(paper) }
+pub fn finish(
+  paper: Paper,
+  rack: Rack,
+  has_cables: Bool,
+  content: Content,
+  number: Int,
+  count: Int,
+) -> Drawing {
+  (kind, area) = (content.kind, content.body)
   Drawing {
-    title: "{rack.cabinet.name}, {topic(content.from)} {if is_view { "view" } else { "list" }}",
+    title: "{rack.cabinet.name}, {kind.name} {kind.noun}",
     width: paper.width,
     height: area.bottom() + footer_height + margin,
-    marks: header(rack, content.from, area, "Sheet {number} of {count}")
+    marks: header(rack, kind, area, "Sheet {number} of {count}")
       + content.marks
-      + key(area, content)
-      + if is_view { socket_key(rack, area) } else { [] },
+      + key(kind, area, has_cables)
+      + if kind.shows_rack { socket_key(rack, area) } else { [] },
   }
 }

@@ -32,7 +32,7 @@ fn page_of(plan: Plan, sheet: Sheet) -> Page {
   boxes = marks.filter_map(mark => if mark is :box(rect, style) { (rect, style) } else { none })
   (opening, _) = boxes.first_where(((_, style)) => style.fill == "#ffffff") else panic("no rack")
   labels = marks.filter_map(mark => if mark is :label(label) { label } else { none })
-  from = sheet.from else panic("a plan has no cables")
+  from = Viewpoint.from_name(sheet.kind.name) else panic("a plan has no cables")
   Page { plan, from, opening, boxes, labels }
 }
 

@@ -1,10 +1,10 @@
 // Puts together the sheets of one rack.
 import ./details { Subject }
-import ./drawing { Drawing, Point, Rect }
+import ./drawing { Drawing, Mark, Point, Rect }
 import ./elevation { Frame }
 import ./faces
 import ./lettering { Phrase }
-import ./page { Content, Paper }
+import ./page { Content, Paper, SheetKind }
 import ./patch
 import ./profile
 import ./rack { Cabinet, Rack, Side }
@@ -14,8 +14,7 @@ import ./tables { Table }
 import ./view { Viewpoint }
 import ./wording { file_stem }
 
-// A sheet of the patch list has no viewpoint.
-pub data Sheet { file_name: Text, from: Viewpoint?, drawing: Drawing }
+pub data Sheet { file_name: Text, kind: SheetKind, drawing: Drawing }
 
 const gutter = 11.0
 
@@ -40,12 +39,12 @@ fn arrange(cabinet: Cabinet, from: Viewpoint, body: Rect) -> Arrangement {
   }
 }
 
-fn end_contents(
+fn end_pages(
   rack: Rack,
   cabled_sockets: Set<(Int, Int)>,
   end: Side,
   body: Rect,
-) -> List<Content> {
+) -> List<List<Mark>> {
   from: Viewpoint = if end is :front { :front } else { :rear }
   Arrangement { frame, column } = arrange(rack.cabinet, from, body)
   var marks = frame.marks(rack, from), subjects = List<Subject>()
@@ -70,12 +69,10 @@ fn end_contents(
   }
 
   // Each sheet repeats the elevation, so that it can be used without the others.
-  has_marked_sockets = not cabled_sockets.is_empty()
-  details.pages(subjects, column)
-    .map(boxes => Content { from, marks: marks + boxes, has_marked_sockets })
+  details.pages(subjects, column).map(boxes => marks + boxes)
 }
 
-fn side_contents(rack: Rack, body: Rect) -> List<Content> {
+fn side_pages(rack: Rack, body: Rect) -> List<List<Mark>> {
   Arrangement { frame, column } = arrange(rack.cabinet, :side, body)
   marks = frame.marks(rack, :side) + profile.draw(frame, rack.cabinet, view.look(rack, :side))
   spaces = report.space_rows(rack)
@@ -91,10 +88,10 @@ fn side_contents(rack: Rack, body: Rect) -> List<Content> {
       rows: report.device_rows(rack),
     },
   ]
-  tables.pages(lists, column).map(listed => Content { from: :side, marks: marks + listed })
+  tables.pages(lists, column).map(listed => marks + listed)
 }
 
-fn patch_contents(rack: Rack, lines: [patch.Line], body: Rect) -> List<Content> {
+fn patch_pages(rack: Rack, lines: [patch.Line], body: Rect) -> List<List<Mark>> {
   if lines.is_empty() { return [] }
   name = rack.cabinet.name
   var lists = List<Table>()
@@ -109,47 +106,47 @@ fn patch_contents(rack: Rack, lines: [patch.Line], body: Rect) -> List<Content> 
     has_tick_boxes: true,
   })
 
-  tables.pages(lists, body).map(marks => Content { from: none, marks })
+  tables.pages(lists, body)
 }
 
-// The sheets of one view are numbered from the second on, as in a1-front.svg and a1-front-2.svg.
-fn file_name(rack: Rack, from: Viewpoint?, number: Int) -> Text {
+// The sheets of one kind are numbered from the second on, as in a1-front.svg and a1-front-2.svg.
+fn file_name(rack: Rack, kind: SheetKind, number: Int) -> Text {
   suffix = if number == 1 { "" } else { "-{number}" }
-  "{file_stem(rack.cabinet.name)}-{page.topic(from)}{suffix}.svg"
+  "{file_stem(rack.cabinet.name)}-{kind.name}{suffix}.svg"
 }
 
-// Whether this is the name of a sheet that the rack may or may not need: a second or later one of a
-// view, or any of its patch list.
-pub fn is_further_sheet(rack: Rack, name: Str) -> Bool {
+// Whether this is named like one of the rack's sheets, whether or not the rack needs that one.
+pub fn is_sheet_name(rack: Rack, name: Str) -> Bool {
   rest =
     name.strip_prefix("{file_stem(rack.cabinet.name)}-")?.strip_suffix(".svg") else return false
-  (topic, suffix) = rest.cut('-')
-  is_patch = topic == page.topic(none)
-  number = suffix else return is_patch
-  (is_patch or Viewpoint.from_name(topic) is not none) and number.parse_digits(10) is not none
+  (kind_name, suffix) = rest.cut('-')
+  SheetKind.from_name(kind_name) is not none and (suffix else "1").parse_digits(10) is not none
 }
 
 // The sheets of the site's rack at this position.
 pub fn draw(site: Site, at: Int, paper: Paper) -> List<Sheet> {
   rack = site.racks[at]
   cabled_sockets = patch.cabled_sockets(site, at)
-  body = page.body(paper, rack.cabinet)
-  views = [
-    end_contents(rack, cabled_sockets, :front, body),
-    end_contents(rack, cabled_sockets, :rear, body),
-    side_contents(rack, body),
-    patch_contents(rack, patch.lines(site, at), page.usual_body(paper)),
-  ]
-  count = views.sum(contents => contents.size)
-  var sheets = List<Sheet>()
-  for contents in views {
-    for index, content in contents {
-      sheets.push(Sheet {
-        file_name: file_name(rack, content.from, index + 1),
-        from: content.from,
-        drawing: page.finish(paper, rack, content, sheets.size + 1, count),
-      })
+  var contents = List<(Text, Content)>()
+  for kind in SheetKind.all {
+    body = page.body(paper, kind, rack.cabinet)
+    pages = match kind {
+      :front => end_pages(rack, cabled_sockets, :front, body)
+      :rear => end_pages(rack, cabled_sockets, :rear, body)
+      :side => side_pages(rack, body)
+      :patch => patch_pages(rack, patch.lines(site, at), body)
     }
+
+    for index, marks in take pages {
+      contents.push((file_name(rack, kind, index + 1), Content { kind, body, marks }))
+    }
+  }
+
+  has_cables = not cabled_sockets.is_empty()
+  var sheets = List<Sheet>()
+  for index, (name, content) in contents {
+    drawing = page.finish(paper, rack, has_cables, content, index + 1, contents.size)
+    sheets.push(Sheet { file_name: name, kind: content.kind, drawing })
   }
 
   sheets

@@ -143,9 +143,9 @@ fn showing_labels(sheet: Sheet) -> List<Label> {
 // larger than in the view wherever a box says so.
 fn expect_every_socket_numbered(site: Site, paper: Paper) {
   rack = site.racks[0]
-  var expected = Set<(Viewpoint?, Text, Text)>()
+  var expected = Set<(SheetKind, Text, Text)>()
   for device in rack.devices {
-    (near, far): (Viewpoint, Viewpoint) = if device.side is :front {
+    (near, far): (SheetKind, SheetKind) = if device.side is :front {
       (:front, :rear)
     } else {
       (:rear, :front)
@@ -160,7 +160,7 @@ fn expect_every_socket_numbered(site: Site, paper: Paper) {
     }
   }
 
-  var printed = Set<(Viewpoint?, Text, Text)>()
+  var printed = Set<(SheetKind, Text, Text)>()
   sheets = draw(site, 0, paper)
   for sheet in sheets {
     showing = showing_labels(sheet)
@@ -171,7 +171,7 @@ fn expect_every_socket_numbered(site: Site, paper: Paper) {
       expect ink.y >= 9.9 and ink.bottom() <= sheet.drawing.height - 9.9
       tooltip = label.tooltip else continue
       expect showing.count(other => inked(other).overlaps(ink)) == 1
-      _ = printed.add((sheet.from, tooltip, showing[at].text))
+      _ = printed.add((sheet.kind, tooltip, showing[at].text))
     }
   }
 
@@ -301,7 +301,7 @@ test "boxes that don't fit go on further sheets" {
 }
 
 fn side_sheet(inventory: Str) -> Sheet {
-  sheets_of(inventory, :a3).first_where(sheet => sheet.from == :side) else panic("no side view")
+  sheets_of(inventory, :a3).first_where(sheet => sheet.kind is :side) else panic("no side view")
 }
 
 test "the side view has the front on the left, and says what a device hides" {
@@ -331,7 +331,7 @@ test "the side view has the numbers of the sockets at each end" {
 
 // The lines of the tables on the side sheets. Nothing else there is set in their size of type.
 fn table_lines(sheets: [Sheet]) -> List<Text> {
-  sheets.filter(sheet => sheet.from == :side).flat_map(sheet => {
+  sheets.filter(sheet => sheet.kind is :side).flat_map(sheet => {
     cells = labels(sheet).filter(label => label.size == 2.5)
     cells.chunks_by(label => label.at.y).map(line => line.map(label => label.text).join(" | "))
   })
@@ -477,7 +477,7 @@ fn expect_true_marks(job: Job, paper: Paper) {
         }
       }
 
-      has_key = sheet.from is some(:front | :rear) and not ends.is_empty()
+      has_key = sheet.kind is :front | :rear and not ends.is_empty()
       expect (label_of(sheet, "Socket with a cable") is not none) == has_key
       expect marks.any(mark => is_dark_socket(mark)) == has_key
     }
@@ -527,7 +527,7 @@ test "a rack without a cable has the same sheets, whatever the others have" (
 // of the headings. On the way, it checks that nothing is off the paper or on top of anything else.
 fn ticked_rows(sheets: [Sheet], paper: Paper) -> List<List<Text>> {
   var rows = List<List<Text>>()
-  for sheet in sheets.filter(sheet => sheet.from is none) {
+  for sheet in sheets.filter(sheet => sheet.kind is :patch) {
     expect sheet.drawing.width == paper.width
       and (sheet.drawing.height - paper.height).abs() < 0.001
     var columns = List<F64>(), used = List<Rect>(), is_in_list = false
@@ -570,7 +570,7 @@ test "the patch sheets have the rack's list, with a box on each line" (
   for rack in 0..job.plans.size {
     sheets = draw(site, rack, paper)
     expect ticked_rows(sheets, paper) == job.rows(rack)
-    expect sheets.any(sheet => sheet.from is none) == not job.rows(rack).is_empty()
+    expect sheets.any(sheet => sheet.kind is :patch) == not job.rows(rack).is_empty()
   }
 }
 
@@ -583,7 +583,7 @@ test "a long patch list goes on further sheets that fit the paper, even if the r
   expect ticked_rows(sheets, paper).map(row => row[1])
     == List.filled_by(100, at => "a:{at + 1} (U1* front)")
 
-  first = sheets.find_where(sheet => sheet.from is none) else panic("no patch sheet")
+  first = sheets.find_where(sheet => sheet.kind is :patch) else panic("no patch sheet")
   expect sheets[first - 1..first + 2].map(sheet => sheet.file_name)
     == ["a-side.svg", "a-patch.svg", "a-patch-2.svg"]
   expect labels(sheets[first])
@@ -605,7 +605,7 @@ test "a patch sheet cuts nothing short, even a row that's longer than the paper"
   expect ticked_rows(sheets, paper)
     == [[label, first, second, "0.5 m"], [label, second, first, "0.5 m"]]
 
-  sheet = sheets.first_where(sheet => sheet.from is none) else panic("no patch sheet")
+  sheet = sheets.first_where(sheet => sheet.kind is :patch) else panic("no patch sheet")
   expect labels(sheet).map(printed => printed.text).join("").contains(rack)
 }
 
@@ -614,7 +614,7 @@ test "a patch sheet cuts nothing short, even a row that's longer than the paper"
 // left.
 fn wrapped_rows(sheets: [Sheet]) -> List<List<List<Text>>> {
   var rows = List<List<List<Text>>>(), cells = Map<Int, List<Text>>()
-  for sheet in sheets.filter(sheet => sheet.from is none or sheet.from == :side) {
+  for sheet in sheets.filter(sheet => sheet.kind is :side | :patch) {
     var previous: Rect? = none
     for mark in sheet.drawing.marks {
       if mark is :line(_, style) and style.line_width == 0.15 {
