@@ -1,4 +1,5 @@
 import ./placement
+import ./sheet_tests/reading
 
 // The face of the first of these devices, in the front view of a 42U rack on A3.
 fn front_face(devices: Str) -> Face {
@@ -9,13 +10,7 @@ fn front_face(devices: Str) -> Face {
   draw(frame, seen, view.sockets_toward(seen.device, :front), Set())
 }
 
-fn Face.numbers(self) -> List<Text> {
-  @marks.filter_map(mark => if mark is :label(label) and label.tooltip is not none {
-    label.text
-  } else {
-    none
-  })
-}
+fn Face.numbers(self) -> List<Text> { reading.numbered_in(@marks).map(socket => socket.label.text) }
 
 test "a crowded face has all of its sockets, and their numbers as long as those can be read" {
   roomy = front_face("device patch-1 height=1 depth=90\nface 16 rj45")

@@ -1,16 +1,12 @@
 // Measures the sheets as a reader would, by the frame and the numbers that are printed on them, and
 // compares that with the inventory.
-import ./drawing { Label, Mark, Point, Rect, Style }
+import ./drawing { Label, Point, Rect, Style }
 import ./page { Paper }
-import ./placement
 import ./plans { Entry, Plan, Port, Wish, Wishes }
 import ./rack { Side }
+import ./sheet_tests/reading { Numbered, ViewAndBoxes, sheets_of, view_and_boxes }
 import ./sheets { Sheet }
 import ./view { Viewpoint }
-
-fn sheets_of(plan: Plan, paper: Paper) -> List<Sheet> {
-  sheets.draw(placement.site_in(plan.text()), 0, paper)
-}
 
 fn is_near(a: F64, b: F64, tolerance: F64 = 0.001) -> Bool { (a - b).abs() <= tolerance }
 
@@ -28,12 +24,10 @@ data Page {
 }
 
 fn page_of(plan: Plan, sheet: Sheet) -> Page {
-  marks = sheet.drawing.marks
-  boxes = marks.filter_map(mark => if mark is :box(rect, style) { (rect, style) } else { none })
+  boxes = reading.boxes(sheet)
   (opening, _) = boxes.first_where(((_, style)) => style.fill == "#ffffff") else panic("no rack")
-  labels = marks.filter_map(mark => if mark is :label(label) { label } else { none })
   from = Viewpoint.from_name(sheet.kind.name) else panic("a plan has no cables")
-  Page { plan, from, opening, boxes, labels }
+  Page { plan, from, opening, boxes, labels: reading.labels(sheet) }
 }
 
 fn Page.unit_height(self) -> F64 { @opening.height / F64(@plan.height) }
@@ -168,7 +162,7 @@ fn Page.device_at(self, point: Point) -> Text? {
 }
 
 fn expect_true_sheets(plan: Plan, paper: Paper) {
-  drawn = sheets_of(plan, paper)
+  drawn = sheets_of(plan.text(), paper)
   expect Viewpoint.all.all(from => drawn.any(sheet => sheet.file_name == "a-{from.name}.svg"))
   for sheet in drawn {
     page = page_of(plan, sheet)
@@ -231,7 +225,7 @@ test "each hidden device is named once, on the nearest device in sight that cove
   slims: Slims,
 ) {
   plan = huddle_of(slims)
-  labels = page_of(plan, sheets_of(plan, :a3)[2]).labels
+  labels = reading.labels(sheets_of(plan.text(), :a3)[2])
 
   // A device's own name is on the line above.
   var named = List<(Text, Text)>()
@@ -249,35 +243,6 @@ test "each hidden device is named once, on the nearest device in sight that cove
   expect named.sorted() == expected
 }
 
-// A socket's number, and the symbol that's drawn just before it.
-data Numbered { owner: Text, label: Label, symbol: Rect, tint: Text }
-
-fn numbered_in(marks: [Mark]) -> List<Numbered> {
-  var found = List<Numbered>()
-  for at, mark in marks {
-    :label(label) = mark else continue
-    (owner, _) = (label.tooltip else continue).cut(':')
-    (symbol, style) = match marks[at - 1] {
-      :box(rect, style) => (rect, style)
-      :polygon(points, style) => (around(points), style)
-      else => panic("{label.text} isn't in a socket")
-    }
-
-    found.push(Numbered { owner, label, symbol, tint: style.fill })
-  }
-
-  found
-}
-
-fn around(points: [Point]) -> Rect {
-  var rect = Rect { x: points[0].x, y: points[0].y, width: 0.0, height: 0.0 }
-  for point in points {
-    rect = rect.joined_with(Rect { x: point.x, y: point.y, width: 0.0, height: 0.0 })
-  }
-
-  rect
-}
-
 fn corners(rect: Rect) -> List<Point> {
   [rect.at(0.01, 0.01), rect.at(0.99, 0.01), rect.at(0.01, 0.99), rect.at(0.99, 0.99)]
 }
@@ -289,7 +254,8 @@ fn expect_true_panel(sockets: [Numbered], ports: [Port]) {
       else panic("{socket.owner} has no socket {socket.label.text} at this end")
   )
   for at, socket in sockets {
-    expect has_point(socket.symbol, socket.label.at) and socket.tint == listed[at].kind.tint
+    expect has_point(socket.symbol.rect, socket.label.at)
+      and socket.symbol.fill == listed[at].kind.tint
     for other in 0..at {
       (a, b) = (listed[other], listed[at])
       (first, second) = if (a.row, a.column) < (b.row, b.column) {
@@ -300,38 +266,46 @@ fn expect_true_panel(sockets: [Numbered], ports: [Port]) {
 
       expect a.number != b.number
       if a.row == b.row {
-        expect sockets[first].symbol.right() < sockets[second].symbol.x
+        expect sockets[first].symbol.rect.right() < sockets[second].symbol.rect.x
       } else {
-        expect sockets[first].symbol.bottom() < sockets[second].symbol.y
+        expect sockets[first].symbol.rect.bottom() < sockets[second].symbol.rect.y
       }
     }
   }
 }
 
-fn expect_true_sockets(page: Page, sockets: [Numbered], end: Side) {
-  details = page.boxes.filter(((_, style)) => style.stroke == "#b4321e")
-  var seen = 0
-  for entry in page.plan.entries {
-    own = sockets.filter(socket => socket.owner == entry.name)
-    in_rack = own.filter(socket => has_point(page.opening, socket.label.at))
-    expect_true_panel(in_rack, entry.ports(end))
-    for socket in in_rack {
-      expect corners(socket.symbol).all(corner => page.device_at(corner) == entry.name)
-    }
+fn is_inside(socket: Numbered, rect: Rect) -> Bool {
+  corners(socket.symbol.rect).all(corner => has_point(rect, corner))
+}
 
-    seen += in_rack.size
-    for (box, _) in details {
-      in_box = own.filter(socket => corners(socket.symbol).all(corner => has_point(box, corner)))
-      if in_box.is_empty() { continue }
-      expect_true_panel(in_box, entry.ports(end))
-      title = page.labels.filter(label => has_point(box, label.at) and label.tooltip is none)
-      expect title.any(label => label.text == entry.name)
-      expect title.any(label => label.text.starts_with("U{entry.low}"))
-      seen += in_box.size
-    }
+// Each socket is on its own device in the view, or else in just one box, which names that device.
+fn expect_true_sockets(page: Page, drawn: ViewAndBoxes, end: Side) {
+  ViewAndBoxes { in_view, detail_boxes } = drawn
+  for entry in page.plan.entries {
+    expect_true_panel(in_view.filter(socket => socket.owner == entry.name), entry.ports(end))
   }
 
-  expect seen == sockets.size
+  for socket in in_view {
+    expect has_point(page.opening, socket.label.at)
+    expect corners(socket.symbol.rect).all(corner => page.device_at(corner) == socket.owner)
+    expect not detail_boxes.any(box => is_inside(socket, box.rect))
+  }
+
+  for box in detail_boxes {
+    owner = box.sockets.first()?.owner else panic("a box has no number")
+    entry = page.plan.entries.first_where(entry => entry.name == owner)
+      else panic("{owner} isn't in the rack")
+    expect_true_panel(box.sockets, entry.ports(end))
+    for socket in box.sockets {
+      expect socket.owner == owner and not has_point(page.opening, socket.label.at)
+      expect is_inside(socket, box.rect)
+      expect detail_boxes.count(other => is_inside(socket, other.rect)) == 1
+    }
+
+    title = box.captions.filter(label => has_point(box.rect, label.at))
+    expect title.any(label => label.text == entry.name)
+    expect title.any(label => label.text.starts_with("U{entry.low}"))
+  }
 }
 
 // The side view has ranges such as 1-24, at the end of the device that has those sockets.
@@ -350,11 +324,11 @@ fn expect_true_ranges(page: Page) {
 }
 
 fn expect_sockets_in_place(plan: Plan, paper: Paper) {
-  for sheet in sheets_of(plan, paper) {
+  for sheet in sheets_of(plan.text(), paper) {
     page = page_of(plan, sheet)
     match page.from {
-      :front => expect_true_sockets(page, numbered_in(sheet.drawing.marks), :front)
-      :rear => expect_true_sockets(page, numbered_in(sheet.drawing.marks), :rear)
+      :front => expect_true_sockets(page, view_and_boxes(sheet), :front)
+      :rear => expect_true_sockets(page, view_and_boxes(sheet), :rear)
       :side => expect_true_ranges(page)
     }
   }

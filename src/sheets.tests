@@ -1,26 +1,14 @@
-import ./drawing { Label, Mark }
 import ./inventory { FirstNumber }
 import ./leads { Job, Wanted }
-import ./lettering
 import ./panel { Group, Kind, Order, Panels, Row }
 import ./placement
 import ./plans { Wishes }
 import ./rack { Device }
 import ./samples { Sketch }
-
-fn sheets_of(inventory: Str, paper: Paper) -> List<Sheet> {
-  draw(placement.site_in(inventory), 0, paper)
+import ./sheet_tests/reading {
+  found, inked, label_of, labels, numbered_in, sheets_of, showing_labels, socket_labels, symbol_of,
+  view_and_boxes,
 }
-
-fn labels(sheet: Sheet) -> List<Label> {
-  sheet.drawing.marks.filter_map(mark => if mark is :label(label) { label } else { none })
-}
-
-fn label_of(sheet: Sheet, text: Str) -> Label? {
-  labels(sheet).first_where(label => label.text == text)
-}
-
-fn found(sheet: Sheet, text: Str) -> Label { label_of(sheet, text) else panic("no label {text}") }
 
 const shared_levels = """
   rack A height=4 depth=600
@@ -57,12 +45,6 @@ test "each paper holds the rack that README.md says, and none taller" {
       expect (sheet.drawing.height < paper.height + 0.001) == fits
     }
   }
-}
-
-// The numbers that are printed in a device's sockets.
-fn socket_labels(sheet: Sheet, device: Str) -> List<Label> {
-  labels(sheet)
-    .filter(label => label.tooltip is some(tooltip) and tooltip.starts_with("{device}: "))
 }
 
 fn numbers_from_left(sheet: Sheet, device: Str) -> Text {
@@ -107,36 +89,6 @@ test "the views and the side sheet have the numbers that the inventory gives" {
     "U2 | power | full width | 300 mm | rear | 0 | 9999-10001",
     "U1 | switch | full width | 300 mm | front | 0-3 | 21-22",
   ]
-}
-
-// The paper that a label's capitals and digits cover.
-fn inked(label: Label) -> Rect {
-  width = lettering.width_of(label.text, label.size)
-  before = match label.anchor {
-    :start => 0.0
-    :middle => width / 2.0
-    :end => width
-  }
-
-  Rect {
-    x: label.at.x - before,
-    y: label.at.y - 0.36 * label.size,
-    width,
-    height: 0.72 * label.size,
-  }
-}
-
-// The labels that no later box is painted over.
-fn showing_labels(sheet: Sheet) -> List<Label> {
-  var showing = List<Label>(), painted = List<Rect>()
-  for mark in sheet.drawing.marks.reversed() {
-    if mark is :box(rect, style) and style.fill != "none" { painted.push(rect) }
-    if mark is :label(label) and not painted.any(rect => rect.overlaps(inked(label))) {
-      showing.push(label)
-    }
-  }
-
-  showing
 }
 
 // Checks that the sheets show just the rack's sockets, each one legibly and at its own end, and
@@ -225,18 +177,13 @@ test "a panel that's too wide or too tall for one box is cut into parts" {
 fn enlargements(sheets: [Sheet]) -> List<(F64?, F64)> {
   var sizes = List<(F64?, F64)>()
   for sheet in sheets {
-    var in_view = Map<Text, F64>(), in_box = List<(F64?, F64)>(), is_past_view = false
-    for mark in sheet.drawing.marks {
-      if mark is :box(_, style) and style.stroke == "#b4321e" {
-        is_past_view = true
-        in_box.clear()
+    drawn = view_and_boxes(sheet)
+    in_view = Map.of(drawn.in_view, socket => (socket.tooltip, socket.label.size.round_to(2)))
+    for box in drawn.detail_boxes {
+      if not box.captions.any(label => label.text.ends_with("enlarged")) { continue }
+      for socket in box.sockets {
+        sizes.push((in_view.get(socket.tooltip), socket.label.size.round_to(2)))
       }
-
-      :label(label) = mark else continue
-      if label.text.ends_with("enlarged") { sizes.extend(in_box) }
-      tooltip = label.tooltip else continue
-      size = label.size.round_to(2)
-      if is_past_view { in_box.push((in_view.get(tooltip), size)) } else { in_view[tooltip] = size }
     }
   }
 
@@ -441,17 +388,8 @@ fn grey(color: Str) -> F64 {
   (0.3 * parts[0] + 0.59 * parts[1] + 0.11 * parts[2]) / 255.0
 }
 
-// A socket's symbol is a polygon, or a box with a thin line.
-fn socket_fill(mark: Mark) -> Text? {
-  match mark {
-    :polygon(_, style) => style.fill
-    :box(_, style) if style.stroke != "none" and style.line_width <= 0.2 => style.fill
-    else => none
-  }
-}
-
 fn is_dark_socket(mark: Mark) -> Bool {
-  socket_fill(mark) is some(fill) and fill != "none" and grey(fill) < 0.2
+  symbol_of(mark) is some(symbol) and symbol.fill != "none" and grey(symbol.fill) < 0.2
 }
 
 // Wherever a socket has its number, it's dark if it has a cable and pale if not, and the number is
@@ -465,15 +403,13 @@ fn expect_true_marks(job: Job, paper: Paper) {
     var marked = Set<Text>()
     for sheet in draw(site, rack, paper) {
       marks = sheet.drawing.marks
-      for at, mark in marks {
-        :label(label) = mark else continue
-        tooltip = label.tooltip else continue
-        fill = grey(socket_fill(marks[at - 1]) else panic("{tooltip} isn't in a socket"))
-        if expected.has(tooltip) {
-          expect fill < 0.2 and grey(label.color) > 0.75
-          _ = marked.add(tooltip)
+      for socket in numbered_in(marks) {
+        (fill, number) = (grey(socket.symbol.fill), grey(socket.label.color))
+        if expected.has(socket.tooltip) {
+          expect fill < 0.2 and number > 0.75
+          _ = marked.add(socket.tooltip)
         } else {
-          expect fill > 0.75 and grey(label.color) < 0.4
+          expect fill > 0.75 and number < 0.4
         }
       }
 

@@ -1,0 +1,135 @@
+// Reads things back from the marks on a sheet. Each thing has one reader, here, which knows it by
+// how it looks and uses none of the program's own constants.
+import /src/drawing { Label, Mark, Point, Rect, Style }
+import /src/lettering
+import /src/page { Paper }
+import /src/placement
+import /src/sheets { Sheet }
+
+// The sheets of the inventory's first rack.
+pub fn sheets_of(inventory: Str, paper: Paper) -> List<Sheet> {
+  sheets.draw(placement.site_in(inventory), 0, paper)
+}
+
+fn labels_in(marks: [Mark]) -> List<Label> {
+  marks.filter_map(mark => if mark is :label(label) { label } else { none })
+}
+
+pub fn labels(sheet: Sheet) -> List<Label> { labels_in(sheet.drawing.marks) }
+
+pub fn label_of(sheet: Sheet, text: Str) -> Label? {
+  labels(sheet).first_where(label => label.text == text)
+}
+
+pub fn found(sheet: Sheet, text: Str) -> Label {
+  label_of(sheet, text) else panic("no label {text}")
+}
+
+pub fn boxes(sheet: Sheet) -> List<(Rect, Style)> {
+  sheet.drawing.marks.filter_map(mark => if mark is :box(rect, style) {
+    (rect, style)
+  } else {
+    none
+  })
+}
+
+// The paper that a label's capitals and digits cover.
+pub fn inked(label: Label) -> Rect {
+  width = lettering.width_of(label.text, label.size)
+  before = match label.anchor {
+    :start => 0.0
+    :middle => width / 2.0
+    :end => width
+  }
+
+  Rect {
+    x: label.at.x - before,
+    y: label.at.y - 0.36 * label.size,
+    width,
+    height: 0.72 * label.size,
+  }
+}
+
+// The labels that no later box is painted over.
+pub fn showing_labels(sheet: Sheet) -> List<Label> {
+  var showing = List<Label>(), painted = List<Rect>()
+  for mark in sheet.drawing.marks.reversed() {
+    if mark is :box(rect, style) and style.fill != "none" { painted.push(rect) }
+    if mark is :label(label) and not painted.any(rect => rect.overlaps(inked(label))) {
+      showing.push(label)
+    }
+  }
+
+  showing
+}
+
+// The shape that stands for a socket.
+pub data Symbol { rect: Rect, fill: Text }
+
+// A symbol is a polygon, or a box with a thin line.
+pub fn symbol_of(mark: Mark) -> Symbol? {
+  match mark {
+    :polygon(points, style) => Symbol { rect: around(points), fill: style.fill }
+    :box(rect, style) if style.stroke != "none" and style.line_width <= 0.2 => Symbol {
+      rect,
+      fill: style.fill,
+    }
+    else => none
+  }
+}
+
+fn around(points: [Point]) -> Rect {
+  var rect = Rect { x: points[0].x, y: points[0].y, width: 0.0, height: 0.0 }
+  for point in points {
+    rect = rect.joined_with(Rect { x: point.x, y: point.y, width: 0.0, height: 0.0 })
+  }
+
+  rect
+}
+
+// A socket whose number is printed. Its tooltip is such as "switch: RJ45 12", where "switch" is its
+// owner.
+pub data Numbered { owner: Text, tooltip: Text, label: Label, symbol: Symbol }
+
+// Only a socket's number has a tooltip, and its symbol is drawn just before it.
+pub fn numbered_in(marks: [Mark]) -> List<Numbered> {
+  var sockets = List<Numbered>()
+  for at, mark in marks {
+    :label(label) = mark else continue
+    tooltip = label.tooltip else continue
+    symbol = symbol_of(marks[at - 1]) else panic("{tooltip} isn't in a socket")
+    sockets.push(Numbered { owner: tooltip.cut_text(": ").0, tooltip, label, symbol })
+  }
+
+  sockets
+}
+
+// The numbers that are printed in a device's sockets.
+pub fn socket_labels(sheet: Sheet, device: Str) -> List<Label> {
+  numbered_in(sheet.drawing.marks)
+    .filter(socket => socket.owner == device)
+    .map(socket => socket.label)
+}
+
+// `captions` are its labels other than the sockets' numbers.
+pub data DetailBox { rect: Rect, sockets: List<Numbered>, captions: List<Label> }
+
+// The numbered sockets of a front or a rear sheet, by where they're drawn.
+pub data ViewAndBoxes { in_view: List<Numbered>, detail_boxes: List<DetailBox> }
+
+const detail_box_stroke = "#b4321e"
+
+// The view is drawn first, and then each box's outline, followed by what's in it.
+pub fn view_and_boxes(sheet: Sheet) -> ViewAndBoxes {
+  marks = sheet.drawing.marks
+  var detail_boxes = List<DetailBox>(), end = marks.size
+  for at, mark in reverse marks {
+    if mark is :box(rect, style) and style.stroke == detail_box_stroke {
+      captions = labels_in(marks[at..end]).filter(label => label.tooltip is none)
+      detail_boxes.insert(0, DetailBox { rect, sockets: numbered_in(marks[at..end]), captions })
+      end = at
+    }
+  }
+
+  ViewAndBoxes { in_view: numbered_in(marks[..end]), detail_boxes }
+}
