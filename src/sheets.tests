@@ -6,8 +6,8 @@ import ./plans { Wishes }
 import ./rack { Device }
 import ./samples { Sketch }
 import ./sheet_tests/reading {
-  found, inked, label_of, labels, numbered_in, sheets_of, showing_labels, socket_labels, symbol_of,
-  view_and_boxes,
+  ListRow, boxes, found, has_lists, inked, is_list_text, is_within_margins, list_rows, label_of,
+  labels, numbered_in, sheets_of, showing_labels, socket_labels, symbol_of, view_and_boxes,
 }
 
 const shared_levels = """
@@ -85,7 +85,8 @@ test "the views and the side sheet have the numbers that the inventory gives" {
   expect numbers_from_left(sheets[1], "power") == "9999 10000 10001"
   expect numbers_from_left(sheets[0], "power") == "0"
   expect found(sheets[2], "0-3").at.x < found(sheets[2], "21-22").at.x
-  expect table_lines(sheets).last_items(2) == [
+  expect_tidy_lists(sheets)
+  expect list_rows(sheets).last_items(2).map(row => row.text()) == [
     "U2 | power | full width | 300 mm | rear | 0 | 9999-10001",
     "U1 | switch | full width | 300 mm | front | 0-3 | 21-22",
   ]
@@ -119,8 +120,7 @@ fn expect_every_socket_numbered(site: Site, paper: Paper) {
     for at, label in showing {
       ink = inked(label)
       expect label.size >= 2.0
-      expect ink.x >= 9.9 and ink.right() <= sheet.drawing.width - 9.9
-      expect ink.y >= 9.9 and ink.bottom() <= sheet.drawing.height - 9.9
+      expect is_within_margins(ink, sheet)
       tooltip = label.tooltip else continue
       expect showing.count(other => inked(other).overlaps(ink)) == 1
       _ = printed.add((sheet.kind, tooltip, showing[at].text))
@@ -276,12 +276,21 @@ test "the side view has the numbers of the sockets at each end" {
   expect found(sheet, "9-10").at.x < found(sheet, "a").at.x < found(sheet, "1-8").at.x
 }
 
-// The lines of the tables on the side sheets. Nothing else there is set in their size of type.
-fn table_lines(sheets: [Sheet]) -> List<Text> {
-  sheets.filter(sheet => sheet.kind is :side).flat_map(sheet => {
-    cells = labels(sheet).filter(label => label.size == 2.5)
-    cells.chunks_by(label => label.at.y).map(line => line.map(label => label.text).join(" | "))
-  })
+// Each line of the lists is inside the margins and clear of the one before it, and the cells of a
+// row are level with each other.
+fn expect_tidy_lists(sheets: [Sheet]) {
+  for sheet in sheets.filter(sheet => has_lists(sheet)) {
+    inks = labels(sheet).filter(label => is_list_text(label)).map(label => inked(label))
+    for at, ink in inks {
+      expect is_within_margins(ink, sheet)
+      expect at == 0 or not inks[at - 1].overlaps(ink)
+    }
+  }
+
+  for row in list_rows(sheets) {
+    firsts = row.cells.filter_map(lines => lines.first()?.at)
+    expect firsts.all(at => at.y == firsts[0].y) and firsts.map(at => at.x).is_sorted()
+  }
 }
 
 test "the side sheet lists the free spaces, deepest first, and then the devices" {
@@ -293,14 +302,16 @@ test "the side sheet lists the free spaces, deepest first, and then the devices"
     device power at=2 height=1 depth=100 side=rear width=half align=right
       face 4 c13
     """
-  expect table_lines(sheets_of(inventory, each(Paper.all))) == [
+  sheets = sheets_of(inventory, each(Paper.all))
+  expect_tidy_lists(sheets)
+  expect list_rows(sheets).map(row => row.text()) == [
     "Usable depth | Units | Height | Width | Mount from",
     "600 mm | U3 | 1U | full width | either side",
     "600 mm | U2 | 1U | left half | either side",
     "500 mm | U2 | 1U | right half | front",
     "400 mm | U1 | 1U | full width | rear",
     "Units | Device | Width | Depth | Mounted | Front | Rear",
-    "U2 | power | right half | 100 mm | rear | 1-4",
+    "U2 | power | right half | 100 mm | rear |  | 1-4",
     "U1 | switch | full width | 200 mm | front | 1-8 | 9",
   ]
 }
@@ -312,11 +323,12 @@ test "long lists carry on to further sheets, and lose no row" {
   }
 
   sheets = sheets_of(inventory, :a4)
-  lines = table_lines(sheets)
+  expect_tidy_lists(sheets)
+  lines = list_rows(sheets).map(row => row.text())
   expect sheets.last()?.file_name == "a-side-2.svg"
   for unit in 1..=42 {
     expect lines.has("{500 - unit} mm | U{unit} | 1U | full width | rear")
-    expect lines.has("U{unit} | d{unit} | full width | {100 + unit} mm | front")
+    expect lines.has("U{unit} | d{unit} | full width | {100 + unit} mm | front |  | ")
   }
 }
 
@@ -459,41 +471,37 @@ test "a rack without a cable has the same sheets, whatever the others have" (
   expect draw(placement.site_in(in_first.text()), 1, paper) == draw(bare, 1, paper)
 }
 
-// Reads the rows back from the patch sheets. Each starts at a box, and its cells are in the columns
-// of the headings. On the way, it checks that nothing is off the paper or on top of anything else.
-fn ticked_rows(sheets: [Sheet], paper: Paper) -> List<List<Text>> {
-  var rows = List<List<Text>>()
+fn cable_rows(sheets: [Sheet]) -> List<ListRow> {
+  list_rows(sheets).filter(row => row.list == "Cables" and not row.is_heading)
+}
+
+// Each patch sheet is the size of the paper. All that's on it can be read, inside the margins and
+// clear of the rest. Each cable has an empty box that's large enough to tick, and there's no other.
+fn expect_tidy_patch_sheets(sheets: [Sheet], paper: Paper) {
+  var box_count = 0
   for sheet in sheets.filter(sheet => sheet.kind is :patch) {
     expect sheet.drawing.width == paper.width
       and (sheet.drawing.height - paper.height).abs() < 0.001
-    var columns = List<F64>(), used = List<Rect>(), is_in_list = false
-    for mark in sheet.drawing.marks {
-      if mark is :box(box, style) {
-        expect style.fill == "none" and box.width >= 3.0 and box.height >= 3.0
-        rows.push(["", "", "", ""])
-        used.push(box)
-      }
+    var used = List<Rect>()
+    for (box, style) in boxes(sheet) {
+      expect style.fill == "none" and box.width >= 3.0 and box.height >= 3.0
+      used.push(box)
+      box_count += 1
+    }
 
-      :label(label) = mark else continue
+    for label in labels(sheet) {
       expect label.size >= 2.0
       used.push(inked(label))
-      is_in_list = is_in_list or label.text.starts_with("Cables")
-      if not is_in_list or label.size != 2.5 { continue }
-      if label.is_bold {
-        columns.push(label.at.x)
-      } else {
-        rows[rows.size - 1][columns.find(label.at.x) else panic("not in a column")].add(label.text)
-      }
     }
 
     for at, rect in used {
-      expect rect.x >= 9.9 and rect.right() <= paper.width - 9.9
-      expect rect.y >= 9.9 and rect.bottom() <= paper.height - 9.9
+      expect is_within_margins(rect, sheet)
       expect not used[..at].any(other => other.overlaps(rect))
     }
   }
 
-  rows
+  rows = cable_rows(sheets)
+  expect rows.all(row => row.tick_boxes == 1) and box_count == rows.size
 }
 
 test "the patch sheets have the rack's list, with a box on each line" (
@@ -505,7 +513,8 @@ test "the patch sheets have the rack's list, with a box on each line" (
   site = placement.site_in(job.text())
   for rack in 0..job.plans.size {
     sheets = draw(site, rack, paper)
-    expect ticked_rows(sheets, paper) == job.rows(rack)
+    expect_tidy_patch_sheets(sheets, paper)
+    expect cable_rows(sheets).map(row => row.texts()) == job.rows(rack)
     expect sheets.any(sheet => sheet.kind is :patch) == not job.rows(rack).is_empty()
   }
 }
@@ -516,7 +525,8 @@ test "a long patch list goes on further sheets that fit the paper, even if the r
     "rack A height=100 depth=600\ndevice a height=1 depth=90\nface 100 lc\ncable P a:1-50 -> a:51-100",
     paper,
   )
-  expect ticked_rows(sheets, paper).map(row => row[1])
+  expect_tidy_patch_sheets(sheets, paper)
+  expect cable_rows(sheets).map(row => row.texts()[1])
     == List.filled_by(100, at => "a:{at + 1} (U1* front)")
 
   first = sheets.find_where(sheet => sheet.kind is :patch) else panic("no patch sheet")
@@ -538,37 +548,12 @@ test "a patch sheet cuts nothing short, even a row that's longer than the paper"
     """
   sheets = sheets_of(inventory, paper)
   (first, second) = ("{device}:1 (U1 front)", "{device}:2 (U1 front)")
-  expect ticked_rows(sheets, paper)
+  expect_tidy_patch_sheets(sheets, paper)
+  expect cable_rows(sheets).map(row => row.texts())
     == [[label, first, second, "0.5 m"], [label, second, first, "0.5 m"]]
 
   sheet = sheets.first_where(sheet => sheet.kind is :patch) else panic("no patch sheet")
   expect labels(sheet).map(printed => printed.text).join("").contains(rack)
-}
-
-// The rows of the lists on these sheets, with the lines of each cell that has text. A thin rule
-// ends a row. On the way, it checks that each line is inside the paper and clear of the one to its
-// left.
-fn wrapped_rows(sheets: [Sheet]) -> List<List<List<Text>>> {
-  var rows = List<List<List<Text>>>(), cells = Map<Int, List<Text>>()
-  for sheet in sheets.filter(sheet => sheet.kind is :side | :patch) {
-    var previous: Rect? = none
-    for mark in sheet.drawing.marks {
-      if mark is :line(_, style) and style.line_width == 0.15 {
-        rows.push(cells.values())
-        cells.clear()
-      }
-
-      :label(label) = mark else continue
-      if label.size != 2.5 or label.is_bold { continue }
-      ink = inked(label)
-      expect ink.right() <= sheet.drawing.width - 9.9 and ink.bottom() <= sheet.drawing.height - 9.9
-      expect not (previous is some(left) and left.overlaps(ink))
-      previous = ink
-      cells.get_or_insert(label.at.x.to_int_clamped(0, 999), []).push(label.text)
-    }
-  }
-
-  rows
 }
 
 test "a socket's number stays whole after a name that fills its column" {
@@ -583,7 +568,9 @@ test "a socket's number stays whole after a name that fills its column" {
     device {far} at=1 height=1 depth=300
       face 48 rj45
     """
-  expect wrapped_rows(sheets_of(inventory, :a4)).last()
+  sheets = sheets_of(inventory, :a4)
+  expect_tidy_lists(sheets)
+  expect list_rows(sheets).last()?.lines()
     == [["X"], ["{near}:12 (U1 front)"], ["{rack}/{far}:", "48 (U1 front)"], ["between racks"]]
 }
 
@@ -594,9 +581,12 @@ test "a range that's too wide for its column breaks after its dash" {
       face 4 rj45
       back 2 c14
     """
-  ranges = [Paper.a4, :letter].map(
-    paper => wrapped_rows(sheets_of(inventory, paper)).last()?.last_items(2).list()
-  )
+  ranges = [Paper.a4, :letter].map(paper => {
+    sheets = sheets_of(inventory, paper)
+    expect_tidy_lists(sheets)
+    list_rows(sheets).last()?.lines().last_items(2).list()
+  })
+
   expect ranges[0] == [["9999-", "10002"], ["10003-", "10004"]]
   expect ranges[1] == [["9999-10002"], ["10003-10004"]]
 }
@@ -621,8 +611,10 @@ test "the lists have all their text, and split no number, after names of any len
       back 2 lc
     cable {label} {name}:{first}-{first + 1} -> {name}:{first + 2}-{first + 3}
     """
-  rows = wrapped_rows(sheets_of(inventory, paper))
-  for lines in rows.flat_map(row => row) {
+  sheets = sheets_of(inventory, paper)
+  expect_tidy_lists(sheets)
+  rows = list_rows(sheets).filter(row => not row.is_heading)
+  for lines in rows.flat_map(row => row.lines()) {
     for at in 1..lines.size {
       expect not (lines[at - 1].bytes.last()?.is_digit() == true and lines[at][0].is_digit())
     }
@@ -634,6 +626,6 @@ test "the lists have all their text, and split no number, after names of any len
     [0, 1, 2, 3].map(at => "{name}:{first + at} ({units} {if at < 2 { "front" } else { "rear" }})")
   cables =
     [0, 1, 2, 3].map(at => "{label}-{first + at % 2} | {ends[at]} | {ends[(at + 2) % 4]} | 1.5 m")
-  expect rows.last_items(5).map(row => row.map(lines => lines.join("")).join(" | "))
+  expect rows.last_items(5).map(row => row.texts().join(" | "))
     == ["{units} | {name} | full width | 600 mm | front | {ranges}"] + cables
 }

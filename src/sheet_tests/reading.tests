@@ -50,6 +50,14 @@ pub fn inked(label: Label) -> Rect {
   }
 }
 
+// A sheet has a margin of 10 mm at each edge.
+pub fn is_within_margins(rect: Rect, sheet: Sheet) -> Bool {
+  rect.x >= 9.9
+    and rect.y >= 9.9
+    and rect.right() <= sheet.drawing.width - 9.9
+    and rect.bottom() <= sheet.drawing.height - 9.9
+}
+
 // The labels that no later box is painted over.
 pub fn showing_labels(sheet: Sheet) -> List<Label> {
   var showing = List<Label>(), painted = List<Rect>()
@@ -132,4 +140,74 @@ pub fn view_and_boxes(sheet: Sheet) -> ViewAndBoxes {
   }
 
   ViewAndBoxes { in_view: numbered_in(marks[..end]), detail_boxes }
+}
+
+// A row of a list, with the lines of text in each of its columns. A long one may run on to the next
+// sheet.
+pub data ListRow {
+  list: Text,  // The title of its list.
+  is_heading: Bool = false,
+  tick_boxes: Int = 0,
+  cells: List<List<Label>>,
+}
+
+pub fn ListRow.lines(self) -> List<List<Text>> {
+  @cells.map(lines => lines.map(label => copy label.text))
+}
+
+// The whole text of each cell, however it's wrapped.
+pub fn ListRow.texts(self) -> List<Text> { @lines().map(lines => lines.join("")) }
+
+// The row as it looks, such as "U1 | switch | full width". A wrapped cell has a line break in it.
+pub fn ListRow.text(self) -> Text { @lines().map(lines => lines.join("\n")).join(" | ") }
+
+// Nothing else on a side or a patch sheet is set in these sizes of type.
+const list_title_size = 3.8
+const list_text_size = 2.5
+
+// A thick rule ends the headings, and a thin one ends each row.
+const heading_rule_width = 0.3
+const row_rule_width = 0.15
+
+pub fn has_lists(sheet: Sheet) -> Bool { sheet.kind is :side | :patch }
+
+pub fn is_list_text(label: Label) -> Bool { label.size == list_text_size }
+
+// The rows on the side and patch sheets, with the headings wherever they're printed. Each cell
+// starts where its column's heading does, and a tick box is an empty box that comes before its
+// row's text.
+pub fn list_rows(sheets: [Sheet]) -> List<ListRow> {
+  var rows = List<ListRow>(), cells = Map<Int, List<Label>>(), tick_boxes = 0
+  for sheet in sheets.filter(sheet => has_lists(sheet)) {
+    var title: Text? = none, headings = List<Label>()
+    for mark in sheet.drawing.marks {
+      if mark is :label(label) and label.size == list_title_size {
+        title = label.text.trim_suffix(", continued")
+        headings.clear()
+      }
+
+      list = title else continue
+      match mark {
+        :label(label) if is_list_text(label) and label.is_bold => headings.push(label)
+        :label(label) if is_list_text(label) => {
+          column = headings.find_where(heading => heading.at.x == label.at.x)
+            else panic("{label.text} isn't in a column")
+          cells.get_or_insert(column, []).push(label)
+        }
+        :box(_, style) if style.fill == "none" and cells.is_empty() => tick_boxes += 1
+        :line(_, style) if style.line_width == heading_rule_width =>
+          rows.push(ListRow { list, is_heading: true, cells: headings.map(label => [label]) })
+        :line(_, style) if style.line_width == row_rule_width => {
+          in_order = List.filled_by(headings.size, column => (cells.get(column) else []).list())
+          rows.push(ListRow { list, tick_boxes, cells: in_order })
+          cells.clear()
+          tick_boxes = 0
+        }
+        else => {}
+      }
+    }
+  }
+
+  if not cells.is_empty() { panic("the last row has no rule") }
+  rows
 }
