@@ -5,6 +5,7 @@ import ./placement
 import ./plans { Wishes }
 import ./rack { Device }
 import ./samples { Sketch }
+import ./sheet_tests/legibility { enlargements, expect_boxes_enlarge, expect_legible }
 import ./sheet_tests/reading {
   ListRow, boxes, found, has_lists, inked, is_list_text, is_within_margins, list_rows, label_of,
   labels, numbered_in, sheets_of, showing_labels, socket_labels, symbol_of, view_and_boxes,
@@ -92,45 +93,6 @@ test "the views and the side sheet have the numbers that the inventory gives" {
   ]
 }
 
-// Checks that the sheets show just the rack's sockets, each one legibly and at its own end, and
-// larger than in the view wherever a box says so.
-fn expect_every_socket_numbered(site: Site, paper: Paper) {
-  rack = site.racks[0]
-  var expected = Set<(SheetKind, Text, Text)>()
-  for device in rack.devices {
-    (near, far): (SheetKind, SheetKind) = if device.side is :front {
-      (:front, :rear)
-    } else {
-      (:rear, :front)
-    }
-
-    for (from, sockets) in [(near, device.panels.face), (far, device.panels.back)] {
-      for socket in sockets {
-        _ = expected.add(
-          (from, "{device.name}: {socket.position.kind.label} {socket.number}", "{socket.number}")
-        )
-      }
-    }
-  }
-
-  var printed = Set<(SheetKind, Text, Text)>()
-  sheets = draw(site, 0, paper)
-  for sheet in sheets {
-    showing = showing_labels(sheet)
-    for at, label in showing {
-      ink = inked(label)
-      expect label.size >= 2.0
-      expect is_within_margins(ink, sheet)
-      tooltip = label.tooltip else continue
-      expect showing.count(other => inked(other).overlaps(ink)) == 1
-      _ = printed.add((sheet.kind, tooltip, showing[at].text))
-    }
-  }
-
-  expect printed == expected
-  for (in_view, in_box) in enlargements(sheets) { expect (in_view else 0.0) < in_box }
-}
-
 type Count = Int where 1 <= it <= 30
 type Rows = List<(Kind, Count)> where it.size <= 3
 data Fitted { sketch: Sketch, face: Rows, back: Rows, order: Order }
@@ -154,7 +116,7 @@ test "every socket is numbered where it can be read" (
   }
 
   cabinet = Cabinet { ..samples.cabinet(), height: if is_tall { 48 } else { 6 } }
-  expect_every_socket_numbered(Site([Rack(cabinet, devices)], []), paper)
+  expect_legible(Site([Rack(cabinet, devices)], []), paper)
 }
 
 test "every socket is numbered where it can be read, at any width or height" (
@@ -162,32 +124,14 @@ test "every socket is numbered where it can be read, at any width or height" (
   paper: Paper,
 ) {
   set_time_limit(120s)
-  expect_every_socket_numbered(placement.site_in(plans.plan_of(wishes).text()), paper)
+  expect_legible(placement.site_in(plans.plan_of(wishes).text()), paper)
 }
 
 test "a panel that's too wide or too tall for one box is cut into parts" {
   rows = each("face 150 lc\n", "face 2 mains\n".repeat(80))
   site = placement.site_in("rack A height=42 depth=600\ndevice a height=1 depth=90\n{rows}")
-  expect_every_socket_numbered(site, each(Paper.all))
+  expect_legible(site, each(Paper.all))
   expect labels(draw(site, 0, :a4)[0]).any(label => label.text.starts_with("A 1/"))
-}
-
-// The size of each number in a box that says "enlarged", after the size that the view gives it, if
-// it has one there. Both are as the SVG has them.
-fn enlargements(sheets: [Sheet]) -> List<(F64?, F64)> {
-  var sizes = List<(F64?, F64)>()
-  for sheet in sheets {
-    drawn = view_and_boxes(sheet)
-    in_view = Map.of(drawn.in_view, socket => (socket.tooltip, socket.label.size.round_to(2)))
-    for box in drawn.detail_boxes {
-      if not box.captions.any(label => label.text.ends_with("enlarged")) { continue }
-      for socket in box.sockets {
-        sizes.push((in_view.get(socket.tooltip), socket.label.size.round_to(2)))
-      }
-    }
-  }
-
-  sizes
 }
 
 fn chassis(rack_height: Int, height: Int, rows: Int, count: Int) -> Text {
@@ -203,7 +147,7 @@ test "a tall, crowded panel in a short rack is enlarged" {
   sizes = enlargements(sheets_of(inventory, paper))
   expect sizes.size == rows * count
   for (in_view, in_box) in sizes { expect in_view is some(size) and size < in_box }
-  expect_every_socket_numbered(placement.site_in(inventory), paper)
+  expect_legible(placement.site_in(inventory), paper)
 }
 
 // These panels are about as large as the view can number, and as a box can hold.
@@ -220,7 +164,7 @@ test "each crowded panel that fills a short rack has larger numbers in its boxes
             == rows * count
         } else {
           expect sizes.size == rows * count
-          for (in_view, in_box) in sizes { expect (in_view else 0.0) < in_box }
+          expect_boxes_enlarge(sheets)
         }
       }
     }
@@ -231,7 +175,7 @@ test "numbers of five digits can be read in every kind of socket" {
   rows = Kind.all.map(kind => "face 12 {kind.name}\n").join("")
   device = "device a height={each(1, 20)} depth=90 face-from=9999"
   site = placement.site_in("rack A height=42 depth=600\n{device}\n{rows}back 2 sc")
-  expect_every_socket_numbered(site, each(Paper.all))
+  expect_legible(site, each(Paper.all))
 }
 
 test "boxes that don't fit go on further sheets" {
@@ -241,7 +185,7 @@ test "boxes that don't fit go on further sheets" {
   }
 
   site = placement.site_in(inventory)
-  expect_every_socket_numbered(site, :a4)
+  expect_legible(site, :a4)
   sheets = draw(site, 0, :a4)
   expect sheets[1].file_name == "a-front-2.svg"
   expect labels(sheets[1]).any(label => label.text.ends_with("Sheet 2 of {sheets.size}"))
@@ -408,7 +352,7 @@ fn is_dark_socket(mark: Mark) -> Bool {
 // the opposite.
 fn expect_true_marks(job: Job, paper: Paper) {
   site = placement.site_in(job.text())
-  expect_every_socket_numbered(site, paper)
+  expect_legible(site, paper)
   for rack in 0..job.plans.size {
     ends = job.leads.flat_map(lead => [lead.from, lead.to].filter(jack => jack.rack == rack))
     expected = Set.of(ends.map(jack => "{jack.entry.name}: {jack.kind.label} {jack.number}"))
