@@ -1,15 +1,12 @@
-import ./inventory { FirstNumber }
-import ./leads { Job, Wanted }
 import ./panel { Group, Kind, Order, Panels, Row }
 import ./placement
 import ./plans { Wishes }
-import ./rack { Device }
+import ./rack { Cabinet, Device, Rack }
 import ./samples { Sketch }
-import ./sheet_tests/legibility { enlargements, expect_boxes_enlarge, expect_legible }
-import ./sheet_tests/reading {
-  ListRow, boxes, found, has_lists, inked, is_list_text, is_within_margins, list_rows, label_of,
-  labels, numbered_in, sheets_of, showing_labels, socket_labels, symbol_of, view_and_boxes,
+import ./sheet_tests/legibility {
+  enlargements, expect_boxes_enlarge, expect_legible, expect_tidy_lists,
 }
+import ./sheet_tests/reading { found, label_of, labels, list_rows, sheets_of, socket_labels }
 
 const shared_levels = """
   rack A height=4 depth=600
@@ -220,62 +217,6 @@ test "the side view has the numbers of the sockets at each end" {
   expect found(sheet, "9-10").at.x < found(sheet, "a").at.x < found(sheet, "1-8").at.x
 }
 
-// Each line of the lists is inside the margins and clear of the one before it, and the cells of a
-// row are level with each other.
-fn expect_tidy_lists(sheets: [Sheet]) {
-  for sheet in sheets.filter(sheet => has_lists(sheet)) {
-    inks = labels(sheet).filter(label => is_list_text(label)).map(label => inked(label))
-    for at, ink in inks {
-      expect is_within_margins(ink, sheet)
-      expect at == 0 or not inks[at - 1].overlaps(ink)
-    }
-  }
-
-  for row in list_rows(sheets) {
-    firsts = row.cells.filter_map(lines => lines.first()?.at)
-    expect firsts.all(at => at.y == firsts[0].y) and firsts.map(at => at.x).is_sorted()
-  }
-}
-
-test "the side sheet lists the free spaces, deepest first, and then the devices" {
-  inventory = """
-    rack A height=3 depth=600
-    device switch at=1 height=1 depth=200
-      face 8 rj45
-      back 1 c14
-    device power at=2 height=1 depth=100 side=rear width=half align=right
-      face 4 c13
-    """
-  sheets = sheets_of(inventory, each(Paper.all))
-  expect_tidy_lists(sheets)
-  expect list_rows(sheets).map(row => row.text()) == [
-    "Usable depth | Units | Height | Width | Mount from",
-    "600 mm | U3 | 1U | full width | either side",
-    "600 mm | U2 | 1U | left half | either side",
-    "500 mm | U2 | 1U | right half | front",
-    "400 mm | U1 | 1U | full width | rear",
-    "Units | Device | Width | Depth | Mounted | Front | Rear",
-    "U2 | power | right half | 100 mm | rear |  | 1-4",
-    "U1 | switch | full width | 200 mm | front | 1-8 | 9",
-  ]
-}
-
-test "long lists carry on to further sheets, and lose no row" {
-  var inventory = "rack A height=42 depth=600\n"
-  for unit in 1..=42 {
-    inventory.add("device d{unit} at={unit} height=1 depth={100 + unit}\n")
-  }
-
-  sheets = sheets_of(inventory, :a4)
-  expect_tidy_lists(sheets)
-  lines = list_rows(sheets).map(row => row.text())
-  expect sheets.last()?.file_name == "a-side-2.svg"
-  for unit in 1..=42 {
-    expect lines.has("{500 - unit} mm | U{unit} | 1U | full width | rear")
-    expect lines.has("U{unit} | d{unit} | full width | {100 + unit} mm | front |  | ")
-  }
-}
-
 test "a 52-port switch stays in one box on A4, and one level's boxes go from left to right" {
   inventory = """
     rack A height=42 depth=600
@@ -336,240 +277,4 @@ test "a device's name has a star wherever it's printed, if its place was chosen"
     whole = labels(sheet).map(label => label.text).filter(text => not text.contains("…"))
     expect whole.sum(text => text.count("*")) == 1 + whole.sum(text => text.count("d0"))
   }
-}
-
-// How bright a colour such as #ffdcb8 is in a black-and-white print, from 0 to 1.
-fn grey(color: Str) -> F64 {
-  parts = [1, 3, 5].map(at => F64(color[at..at + 2].parse_digits(16) else panic("not a colour")))
-  (0.3 * parts[0] + 0.59 * parts[1] + 0.11 * parts[2]) / 255.0
-}
-
-fn is_dark_socket(mark: Mark) -> Bool {
-  symbol_of(mark) is some(symbol) and symbol.fill != "none" and grey(symbol.fill) < 0.2
-}
-
-// Wherever a socket has its number, it's dark if it has a cable and pale if not, and the number is
-// the opposite.
-fn expect_true_marks(job: Job, paper: Paper) {
-  site = placement.site_in(job.text())
-  expect_legible(site, paper)
-  for rack in 0..job.plans.size {
-    ends = job.leads.flat_map(lead => [lead.from, lead.to].filter(jack => jack.rack == rack))
-    expected = Set.of(ends.map(jack => "{jack.entry.name}: {jack.kind.label} {jack.number}"))
-    var marked = Set<Text>()
-    for sheet in draw(site, rack, paper) {
-      marks = sheet.drawing.marks
-      for socket in numbered_in(marks) {
-        (fill, number) = (grey(socket.symbol.fill), grey(socket.label.color))
-        if expected.has(socket.tooltip) {
-          expect fill < 0.2 and number > 0.75
-          _ = marked.add(socket.tooltip)
-        } else {
-          expect fill > 0.75 and number < 0.4
-        }
-      }
-
-      has_key = sheet.kind is :front | :rear and not ends.is_empty()
-      expect (label_of(sheet, "Socket with a cable") is not none) == has_key
-      expect marks.any(mark => is_dark_socket(mark)) == has_key
-    }
-
-    expect marked == expected
-  }
-}
-
-test "the sheets of two busy racks mark just the sockets that have a cable" {
-  expect_true_marks(leads.busy(each(7, 42, 100)), each(Paper.all))
-}
-
-test "the sheets mark just the sockets that have a cable" (wanted: Wanted, paper: Paper) {
-  set_time_limit(120s)
-  expect_true_marks(wanted.job().without_faults(), paper)
-}
-
-test "a socket that's too small for its number is marked in the elevation and in its box" {
-  inventory = """
-    rack A height=42 depth=600
-    device core-switch at=9 height=1 depth=90
-      face 24 rj45
-      face 24 rj45
-    cable C core-switch:1-3 -> core-switch:46-48
-    """
-  sheet = sheets_of(inventory, :a4)[0]
-  expect socket_labels(sheet, "core-switch").size == 48
-  expect sheet.drawing.marks.count(mark => is_dark_socket(mark)) == 6 + 6 + 1  // One is the key.
-}
-
-test "a rack without a cable has the same sheets, whatever the others have" (
-  wanted: Wanted,
-  paper: Paper,
-) {
-  set_time_limit(120s)
-  job = wanted.job().without_faults()
-  in_first = Job {
-    ..job,
-    leads: job.leads.filter(lead => lead.from.rack == 0 and lead.to.rack == 0),
-  }
-
-  bare = placement.site_in(Job { ..job, leads: [] }.text())
-  expect draw(placement.site_in(in_first.text()), 1, paper) == draw(bare, 1, paper)
-}
-
-fn cable_rows(sheets: [Sheet]) -> List<ListRow> {
-  list_rows(sheets).filter(row => row.list == "Cables" and not row.is_heading)
-}
-
-// Each patch sheet is the size of the paper. All that's on it can be read, inside the margins and
-// clear of the rest. Each cable has an empty box that's large enough to tick, and there's no other.
-fn expect_tidy_patch_sheets(sheets: [Sheet], paper: Paper) {
-  var box_count = 0
-  for sheet in sheets.filter(sheet => sheet.kind is :patch) {
-    expect sheet.drawing.width == paper.width
-      and (sheet.drawing.height - paper.height).abs() < 0.001
-    var used = List<Rect>()
-    for (box, style) in boxes(sheet) {
-      expect style.fill == "none" and box.width >= 3.0 and box.height >= 3.0
-      used.push(box)
-      box_count += 1
-    }
-
-    for label in labels(sheet) {
-      expect label.size >= 2.0
-      used.push(inked(label))
-    }
-
-    for at, rect in used {
-      expect is_within_margins(rect, sheet)
-      expect not used[..at].any(other => other.overlaps(rect))
-    }
-  }
-
-  rows = cable_rows(sheets)
-  expect rows.all(row => row.tick_boxes == 1) and box_count == rows.size
-}
-
-test "the patch sheets have the rack's list, with a box on each line" (
-  wanted: Wanted,
-  paper: Paper,
-) {
-  set_time_limit(120s)
-  job = wanted.job().without_faults()
-  site = placement.site_in(job.text())
-  for rack in 0..job.plans.size {
-    sheets = draw(site, rack, paper)
-    expect_tidy_patch_sheets(sheets, paper)
-    expect cable_rows(sheets).map(row => row.texts()) == job.rows(rack)
-    expect sheets.any(sheet => sheet.kind is :patch) == not job.rows(rack).is_empty()
-  }
-}
-
-test "a long patch list goes on further sheets that fit the paper, even if the rack doesn't" {
-  paper = each(Paper.all)
-  sheets = sheets_of(
-    "rack A height=100 depth=600\ndevice a height=1 depth=90\nface 100 lc\ncable P a:1-50 -> a:51-100",
-    paper,
-  )
-  expect_tidy_patch_sheets(sheets, paper)
-  expect cable_rows(sheets).map(row => row.texts()[1])
-    == List.filled_by(100, at => "a:{at + 1} (U1* front)")
-
-  first = sheets.find_where(sheet => sheet.kind is :patch) else panic("no patch sheet")
-  expect sheets[first - 1..first + 2].map(sheet => sheet.file_name)
-    == ["a-side.svg", "a-patch.svg", "a-patch-2.svg"]
-  expect labels(sheets[first])
-    .any(label => label.text.ends_with("Sheet {first + 1} of {sheets.size}"))
-}
-
-test "a patch sheet cuts nothing short, even a row that's longer than the paper" {
-  paper = each(Paper.a4, :letter)
-  (rack, label) = ("Row W ".repeat(35) + "1", "W".repeat(90))
-  device = "core switch ".repeat(each(9, 400)) + "1"
-  inventory = """
-    rack {rack} height=1 depth=600
-    device {device} at=1 height=1 depth=90
-      face 2 lc
-    cable {label} {device}:1 -> {device}:2
-    """
-  sheets = sheets_of(inventory, paper)
-  (first, second) = ("{device}:1 (U1 front)", "{device}:2 (U1 front)")
-  expect_tidy_patch_sheets(sheets, paper)
-  expect cable_rows(sheets).map(row => row.texts())
-    == [[label, first, second, "0.5 m"], [label, second, first, "0.5 m"]]
-
-  sheet = sheets.first_where(sheet => sheet.kind is :patch) else panic("no patch sheet")
-  expect labels(sheet).map(printed => printed.text).join("").contains(rack)
-}
-
-test "a socket's number stays whole after a name that fills its column" {
-  (near, far) = ("storage-node-07.pod3.fra1.example.net", "leaf-01.pod3.fra1.example.net")
-  rack = "fra1-hall2-row07-cabinet12-network-core"
-  inventory = """
-    rack A height=4 depth=600
-    device {near} at=1 height=1 depth=300
-      face 24 rj45
-    cable X {near}:12 -> {rack}/{far}:48
-    rack {rack} height=4 depth=600
-    device {far} at=1 height=1 depth=300
-      face 48 rj45
-    """
-  sheets = sheets_of(inventory, :a4)
-  expect_tidy_lists(sheets)
-  expect list_rows(sheets).last()?.lines()
-    == [["X"], ["{near}:12 (U1 front)"], ["{rack}/{far}:", "48 (U1 front)"], ["between racks"]]
-}
-
-test "a range that's too wide for its column breaks after its dash" {
-  inventory = """
-    rack A height=42 depth=800
-    device vm-host-14.fra1 at=1 height=1 depth=700 face-from=9999
-      face 4 rj45
-      back 2 c14
-    """
-  ranges = [Paper.a4, :letter].map(paper => {
-    sheets = sheets_of(inventory, paper)
-    expect_tidy_lists(sheets)
-    list_rows(sheets).last()?.lines().last_items(2).list()
-  })
-
-  expect ranges[0] == [["9999-", "10002"], ["10003-", "10004"]]
-  expect ranges[1] == [["9999-10002"], ["10003-10004"]]
-}
-
-type Letters = Int where 1 <= it <= 130
-type Unit = Int where 1 <= it <= 1100
-
-// Each digit here is part of a socket's or a unit's number, since the names have none.
-test "the lists have all their text, and split no number, after names of any length" (
-  name_size: Letters,
-  label_size: Letters,
-  first: FirstNumber,
-  unit: Unit,
-  paper: Paper,
-) {
-  set_time_limit(120s)
-  (name, label) = ("x".repeat(name_size), "P".repeat(label_size))
-  inventory = """
-    rack A height={unit + 1} depth=600
-    device {name} at={unit} height=2 depth=600 face-from={first}
-      face 2 lc
-      back 2 lc
-    cable {label} {name}:{first}-{first + 1} -> {name}:{first + 2}-{first + 3}
-    """
-  sheets = sheets_of(inventory, paper)
-  expect_tidy_lists(sheets)
-  rows = list_rows(sheets).filter(row => not row.is_heading)
-  for lines in rows.flat_map(row => row.lines()) {
-    for at in 1..lines.size {
-      expect not (lines[at - 1].bytes.last()?.is_digit() == true and lines[at][0].is_digit())
-    }
-  }
-
-  units = "U{unit}-{unit + 1}"
-  ranges = "{first}-{first + 1} | {first + 2}-{first + 3}"
-  ends =
-    [0, 1, 2, 3].map(at => "{name}:{first + at} ({units} {if at < 2 { "front" } else { "rear" }})")
-  cables =
-    [0, 1, 2, 3].map(at => "{label}-{first + at % 2} | {ends[at]} | {ends[(at + 2) % 4]} | 1.5 m")
-  expect rows.last_items(5).map(row => row.texts().join(" | "))
-    == ["{units} | {name} | full width | 600 mm | front | {ranges}"] + cables
 }

@@ -3,7 +3,10 @@ import /src/page { Paper, SheetKind }
 import /src/rack { Rack }
 import /src/sheets { Sheet }
 import /src/site { Site }
-import ./reading { inked, is_within_margins, showing_labels, view_and_boxes }
+import ./reading {
+  has_lists, inked, is_list_text, is_within_margins, labels, list_rows, showing_labels,
+  view_and_boxes,
+}
 
 // Draws the site's first rack, and makes each of the checks below.
 pub fn expect_legible(site: Site, paper: Paper) {
@@ -75,4 +78,21 @@ pub fn enlargements(sheets: [Sheet]) -> List<(F64?, F64)> {
 
 pub fn expect_boxes_enlarge(sheets: [Sheet]) {
   for (in_view, in_box) in enlargements(sheets) { expect (in_view else 0.0) < in_box }
+}
+
+// Each line of the lists is inside the margins and clear of the one before it, and the cells of a
+// row are level with each other.
+pub fn expect_tidy_lists(sheets: [Sheet]) {
+  for sheet in sheets.filter(sheet => has_lists(sheet)) {
+    inks = labels(sheet).filter(label => is_list_text(label)).map(label => inked(label))
+    for at, ink in inks {
+      expect is_within_margins(ink, sheet)
+      expect at == 0 or not inks[at - 1].overlaps(ink)
+    }
+  }
+
+  for row in list_rows(sheets) {
+    firsts = row.cells.filter_map(lines => lines.first()?.at)
+    expect firsts.all(at => at.y == firsts[0].y) and firsts.map(at => at.x).is_sorted()
+  }
 }
