@@ -1,52 +1,12 @@
 // Measures the sheets as a reader would, by the frame and the numbers that are printed on them, and
 // compares that with the inventory.
-import ./drawing { Label, Point, Rect, Style }
+import ./drawing { Point, Rect, Style }
 import ./page { Paper }
-import ./plans { Entry, Plan, Port, Wish, Wishes }
+import ./plans { Entry, Plan, Wish, Wishes }
 import ./rack { Side }
-import ./sheet_tests/reading { Numbered, ViewAndBoxes, sheets_of, view_and_boxes }
-import ./sheets { Sheet }
 import ./view { Viewpoint }
-
-fn is_near(a: F64, b: F64, tolerance: F64 = 0.001) -> Bool { (a - b).abs() <= tolerance }
-
-fn has_point(rect: Rect, point: Point) -> Bool {
-  rect.x <= point.x <= rect.x + rect.width and rect.y <= point.y <= rect.y + rect.height
-}
-
-// One sheet, with the opening between the rack's posts.
-data Page {
-  plan: read Plan,
-  from: Viewpoint,
-  opening: Rect,
-  boxes: List<(Rect, Style)>,
-  labels: List<Label>,
-}
-
-fn page_of(plan: Plan, sheet: Sheet) -> Page {
-  boxes = reading.boxes(sheet)
-  (opening, _) = boxes.first_where(((_, style)) => style.fill == "#ffffff") else panic("no rack")
-  from = Viewpoint.from_name(sheet.kind.name) else panic("a plan has no cables")
-  Page { plan, from, opening, boxes, labels: reading.labels(sheet) }
-}
-
-fn Page.unit_height(self) -> F64 { @opening.height / F64(@plan.height) }
-
-fn Page.scale(self) -> F64 {
-  @opening.width / F64(if @from is :side { @plan.depth } else { 450 })
-}
-
-fn Page.floor_of(self, unit: Int) -> F64 { @opening.bottom() - F64(unit - 1) * @unit_height() }
-
-fn Page.outline(self, entry: Entry) -> Rect {
-  (start, end) = @plan.run(entry, @from)
-  Rect {
-    x: @opening.x + F64(start) * @scale(),
-    y: @floor_of(entry.high),
-    width: F64(end - start) * @scale(),
-    height: F64(entry.high - entry.low) * @unit_height(),
-  }
-}
+import ./sheet_tests/measuring { Page, has_point, is_near, page_of }
+import ./sheet_tests/reading { sheets_of }
 
 // The rest of the tests measure by the opening, so its own labels have to agree with that.
 fn expect_true_frame(page: Page) {
@@ -154,13 +114,6 @@ fn expect_true_names(page: Page) {
   }
 }
 
-// The name of the device that someone would see at this point of the opening.
-fn Page.device_at(self, point: Point) -> Text? {
-  unit = 1 + ((@opening.bottom() - point.y) / @unit_height()).floor().to_int_clamped(-1, 9999)
-  x = ((point.x - @opening.x) / @scale()).floor().to_int_clamped(-1, 9999)
-  @plan.first_met(@from, unit, x)?.name
-}
-
 fn expect_true_sheets(plan: Plan, paper: Paper) {
   drawn = sheets_of(plan.text(), paper)
   expect Viewpoint.all.all(from => drawn.any(sheet => sheet.file_name == "a-{from.name}.svg"))
@@ -241,104 +194,4 @@ test "each hidden device is named once, on the nearest device in sight that cove
   })
 
   expect named.sorted() == expected
-}
-
-fn corners(rect: Rect) -> List<Point> {
-  [rect.at(0.01, 0.01), rect.at(0.99, 0.01), rect.at(0.01, 0.99), rect.at(0.99, 0.99)]
-}
-
-// Each number is in a socket of its listed kind, and they're in their listed rows and columns.
-fn expect_true_panel(sockets: [Numbered], ports: [Port]) {
-  listed = sockets.map(
-    socket => ports.first_where(port => "{port.number}" == socket.label.text)
-      else panic("{socket.owner} has no socket {socket.label.text} at this end")
-  )
-  for at, socket in sockets {
-    expect has_point(socket.symbol.rect, socket.label.at)
-      and socket.symbol.fill == listed[at].kind.tint
-    for other in 0..at {
-      (a, b) = (listed[other], listed[at])
-      (first, second) = if (a.row, a.column) < (b.row, b.column) {
-        (other, at)
-      } else {
-        (at, other)
-      }
-
-      expect a.number != b.number
-      if a.row == b.row {
-        expect sockets[first].symbol.rect.right() < sockets[second].symbol.rect.x
-      } else {
-        expect sockets[first].symbol.rect.bottom() < sockets[second].symbol.rect.y
-      }
-    }
-  }
-}
-
-fn is_inside(socket: Numbered, rect: Rect) -> Bool {
-  corners(socket.symbol.rect).all(corner => has_point(rect, corner))
-}
-
-// Each socket is on its own device in the view, or else in just one box, which names that device.
-fn expect_true_sockets(page: Page, drawn: ViewAndBoxes, end: Side) {
-  ViewAndBoxes { in_view, detail_boxes } = drawn
-  for entry in page.plan.entries {
-    expect_true_panel(in_view.filter(socket => socket.owner == entry.name), entry.ports(end))
-  }
-
-  for socket in in_view {
-    expect has_point(page.opening, socket.label.at)
-    expect corners(socket.symbol.rect).all(corner => page.device_at(corner) == socket.owner)
-    expect not detail_boxes.any(box => is_inside(socket, box.rect))
-  }
-
-  for box in detail_boxes {
-    owner = box.sockets.first()?.owner else panic("a box has no number")
-    entry = page.plan.entries.first_where(entry => entry.name == owner)
-      else panic("{owner} isn't in the rack")
-    expect_true_panel(box.sockets, entry.ports(end))
-    for socket in box.sockets {
-      expect socket.owner == owner and not has_point(page.opening, socket.label.at)
-      expect is_inside(socket, box.rect)
-      expect detail_boxes.count(other => is_inside(socket, other.rect)) == 1
-    }
-
-    title = box.captions.filter(label => has_point(box.rect, label.at))
-    expect title.any(label => label.text == entry.name)
-    expect title.any(label => label.text.starts_with("U{entry.low}"))
-  }
-}
-
-// The side view has ranges such as 1-24, at the end of the device that has those sockets.
-fn expect_true_ranges(page: Page) {
-  for label in page.labels {
-    is_range = label.text.get(0) is some(byte) and byte.is_digit()
-    if not is_range or not has_point(page.opening, label.at) { continue }
-    entry = page.plan.entries.first_where(entry => page.device_at(label.at) == entry.name)
-      else panic("{label.text} is on no device")
-    outline = page.outline(entry)
-    end: Side = if label.at.x < outline.center().x { :front } else { :rear }
-    ports = entry.ports(end)
-    (first, last) = (ports[0].number, ports[ports.size - 1].number)
-    expect label.text == if first == last { "{first}" } else { "{first}-{last}" }
-  }
-}
-
-fn expect_sockets_in_place(plan: Plan, paper: Paper) {
-  for sheet in sheets_of(plan.text(), paper) {
-    page = page_of(plan, sheet)
-    match page.from {
-      :front => expect_true_sockets(page, view_and_boxes(sheet), :front)
-      :rear => expect_true_sockets(page, view_and_boxes(sheet), :rear)
-      :side => expect_true_ranges(page)
-    }
-  }
-}
-
-test "each socket of a busy rack has its number, in its listed place" {
-  expect_sockets_in_place(Plan { ..plans.busy(), height: each(7, 42, 100) }, each(Paper.all))
-}
-
-test "each socket has its number, in its listed place" (wishes: Wishes, paper: Paper) {
-  set_time_limit(120s)
-  expect_sockets_in_place(plans.plan_of(wishes), paper)
 }

@@ -11,6 +11,10 @@ pub fn sheets_of(inventory: Str, paper: Paper) -> List<Sheet> {
   sheets.draw(placement.site_in(inventory), 0, paper)
 }
 
+pub fn side_sheet(inventory: Str) -> Sheet {
+  sheets_of(inventory, :a3).first_where(sheet => sheet.kind is :side) else panic("no side view")
+}
+
 fn labels_in(marks: [Mark]) -> List<Label> {
   marks.filter_map(mark => if mark is :label(label) { label } else { none })
 }
