@@ -14,14 +14,16 @@ pub data Subject {
   sockets: [Socket],
   cabled: Set<Int>,  // The numbers of those that have a cable.
   obstacle: Obstacle,
-  crowded_size: F64?,  // The size of the numbers in the view that the box has to enlarge.
-  left: Int,           // Orders the panels of one level.
-  pointer: Point,      // Where its leader line starts, at the edge of the rack.
+  left: Int,       // Orders the panels of one level.
+  pointer: Point,  // Where its leader line starts, at the edge of the rack.
 }
 
-const usual_scale = 0.34
-const usual_number = 3.3
+// Given the room, a panel is drawn at this scale, or larger if its numbers need that to be ample.
+const least_roomy_scale = 0.34
+const ample_number = 3.3
+
 const cut_number = 2.5  // For a panel that's cut up, where larger numbers would mean more parts.
+
 const padding = 2.0
 const title_height = 6.5
 const spacing = 3.0
@@ -66,23 +68,28 @@ fn tile_index(start: Int, whole: F64, room: F64, largest: F64) -> Int {
   (F64(start) / whole * count).floor().to_int() else panic("a box has room for a socket")
 }
 
-// A panel is squeezed to stay in one piece, as long as its numbers can be read. But if that, or
-// cutting it up, wouldn't enlarge them, they get their usual size, however many parts it takes.
-fn scale_in(subject: Subject, room: Rect) -> F64 {
-  number_size = plate.number_size(subject.sockets)
-  usual = max(usual_scale, usual_number / number_size)
-  squeezed = min(usual, plate.scale_to_fit(subject.sockets, room))
-  compact = if squeezed * number_size >= smallest_size {
-    squeezed
-  } else {
-    cut_number / number_size
-  }
+// A panel is squeezed to stay in one piece, as long as its numbers can be read, and is otherwise
+// cut up. `full_size` is the size of its numbers at full scale.
+fn compact_scale(sockets: [Socket], full_size: F64, room: Rect) -> F64 {
+  roomy = max(least_roomy_scale, ample_number / full_size)
+  in_one_piece = min(roomy, plate.scale_to_fit(sockets, room))
+  if in_one_piece * full_size >= smallest_size { in_one_piece } else { cut_number / full_size }
+}
 
-  in_view = subject.crowded_size else return compact
-  if rounded(compact * number_size) > rounded(in_view) {
-    compact
+// Whether a box would say "enlarged" of numbers that are no larger than the view's. The sizes are
+// compared as the SVG rounds them, since two that differ by less would be printed the same.
+fn fails_to_enlarge(obstacle: Obstacle, size_in_box: F64) -> Bool {
+  obstacle is :crowded(some(size_in_view)) and rounded(size_in_box) <= rounded(size_in_view)
+}
+
+// Ample numbers are larger than any crowded panel's, though they may take more parts.
+fn scale_in(subject: Subject, room: Rect) -> F64 {
+  full_size = plate.full_scale_number_size(subject.sockets)
+  compact = compact_scale(subject.sockets, full_size, room)
+  if fails_to_enlarge(subject.obstacle, compact * full_size) {
+    ample_number / full_size
   } else {
-    usual_number / number_size
+    compact
   }
 }
 
@@ -104,6 +111,12 @@ fn parts_of(subject: Subject, index: Int, column: Rect) -> List<Part> {
   })
 }
 
+table caption(obstacle: Obstacle) -> Str {
+  :crowded(_)    => "enlarged"
+  :partly_hidden => "partly hidden"
+  :hidden        => "hidden behind other equipment"
+}
+
 fn title(part: Part, bar: Rect) -> List<Mark> {
   device = part.subject.device
   badge = Rect {
@@ -123,7 +136,7 @@ fn title(part: Part, bar: Rect) -> List<Mark> {
   }
 
   room = bar.right() - badge.right() - 4.0
-  text = "{place_text(device.units, device.across)} · {part.subject.obstacle.text}"
+  text = "{place_text(device.units, device.across)} · {caption(part.subject.obstacle)}"
   note = fitted(
     Label { text, at: bar.at(1.0, 0.5), size: 2.5, anchor: :end, color: faint_ink },
     room * 0.65,

@@ -7,17 +7,12 @@ import ./plate
 import ./view { Sighting }
 
 // Why some of a panel's numbers are missing from the elevation, or hard to read there.
-pub table Obstacle | text: Str {
-  crowded          | "enlarged"
-  partly_hidden    | "partly hidden"
-  hidden           | "hidden behind other equipment"
-}
+pub type Obstacle =
+  | crowded(printed_size: F64?)  // The size of its numbers there, or none if they're left out.
+  | partly_hidden
+  | hidden
 
-pub data Face {
-  marks: List<Mark>,
-  obstacle: Obstacle? = none,
-  crowded_size: F64? = none,  // Of its numbers, if it's crowded but still has them.
-}
+pub data Face { marks: List<Mark>, obstacle: Obstacle? = none }
 
 // Sockets are drawn larger than life, if there's room, until their numbers are this big. A face
 // that has no room for that is crowded.
@@ -45,7 +40,9 @@ fn name_beside(face: Rect, name: Label) -> Rooms? {
   }
 }
 
-fn comfortable_scale(sockets: [Socket]) -> F64 { comfortable_number / plate.number_size(sockets) }
+fn comfortable_scale(sockets: [Socket]) -> F64 {
+  comfortable_number / plate.full_scale_number_size(sockets)
+}
 
 fn scale_in(frame: Frame, sockets: [Socket], room: Rect) -> F64 {
   wanted = max(frame.scale_across, comfortable_scale(sockets))
@@ -95,5 +92,5 @@ pub fn draw(frame: Frame, seen: Sighting, sockets: [Socket], cabled: Set<Int>) -
 
   if drawn.is_covered { return Face { marks, obstacle: :partly_hidden } }
   if layout.scale >= comfortable_scale(sockets) { return Face { marks } }
-  Face { marks, obstacle: :crowded, crowded_size: drawn.number_size }
+  Face { marks, obstacle: :crowded(drawn.printed_size) }
 }

@@ -17,10 +17,10 @@ test "a crowded face has all of its sockets, and their numbers as long as those 
   expect roomy.obstacle is none and roomy.numbers().size == 16
 
   tight = front_face("device patch-1 height=1 depth=90\nface 24 rj45")
-  expect tight.obstacle == :crowded and tight.numbers().size == 24
+  expect tight.obstacle is some(:crowded(some(_))) and tight.numbers().size == 24
 
   switch = front_face("device core-switch-1 height=1 depth=90\nface 24 rj45\nface 24 rj45")
-  expect switch.obstacle == :crowded and switch.numbers().is_empty()
+  expect switch.obstacle == :crowded(none) and switch.numbers().is_empty()
   expect switch.marks.count(mark => mark is :polygon(_, _)) == 48
 }
 

@@ -24,7 +24,7 @@ pub fn bounds(sockets: [Socket]) -> Rect {
 }
 
 // The size of type at which every number fits inside its socket, at full scale.
-pub fn number_size(sockets: [Socket]) -> F64 {
+pub fn full_scale_number_size(sockets: [Socket]) -> F64 {
   require not sockets.is_empty()
 
   var size = F64.infinity()
@@ -88,8 +88,8 @@ const smallest_scale = 0.03
 
 pub data Plate {
   marks: List<Mark>,
-  is_covered: Bool,          // Something is in front of a socket, which has no number.
-  number_size: F64? = none,  // It's none if the numbers are left out.
+  is_covered: Bool,           // Something is in front of a socket, which has no number.
+  printed_size: F64? = none,  // Of the numbers on paper, or none if they're left out.
 }
 
 // The numbers are left out if they'd be too small to read.
@@ -108,12 +108,12 @@ pub fn draw(
     return Plate { marks: [band], is_covered: false }
   }
 
-  size = min(number_size(sockets) * layout.scale, largest_number)
+  size = min(full_scale_number_size(sockets) * layout.scale, largest_number)
   is_legible = size >= smallest_size
   var plate = Plate {
     marks: [],
     is_covered: false,
-    number_size: if is_legible { size } else { none },
+    printed_size: if is_legible { size } else { none },
   }
 
   for socket in sockets {

@@ -61,7 +61,6 @@ fn end_pages(
         sockets,
         cabled,
         obstacle,
-        crowded_size: face.crowded_size,
         left: seen.outline.run.start,
         pointer,
       })
