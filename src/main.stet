@@ -6,8 +6,9 @@ import system
 import ./page { Paper }
 import ./patch
 import ./placement { Refusal }
+import ./rack { Rack }
 import ./report
-import ./sheets
+import ./sheets { Sheet }
 import ./site { Site }
 
 // Nothing is saved unless the whole inventory was accepted, and no file is changed in any other
@@ -45,11 +46,10 @@ fn announce(file_name: Str) {
   io.write_stdout("{file_name}\n") catch io.Error { reason: :closed, .. } {}
 }
 
-// Where a sheet goes. Fails if that's the inventory.
-fn sheet_path(folder: Path, file_name: Str, inventory: Path) -> Path {
-  path: Path = "{folder}/{file_name}"
+fn sheet_path(folder: Path, file_name: Str) -> Path { "{folder}/{file_name}" }
+
+fn refuse_if_inventory(path: Path, file_name: Str, inventory: Path) {
   if io.is_same_file(path, inventory) { fail WouldReplaceInventory { file_name } }
-  path
 }
 
 // A link isn't followed here, since it may lead somewhere that the program can't go.
@@ -57,35 +57,44 @@ fn may_be_inventory(file: Path, inventory: Path) -> Bool {
   file_details.metadata(file, follow: false)?.kind == :link or io.is_same_file(file, inventory)
 }
 
+// Fails if any sheet would replace the inventory. Finding the sheets' names means laying them all
+// out an extra time, so that's skipped if none of the `earlier` SVG files could be the inventory.
+fn guard_inventory(site: Site, paper: Paper, folder: Path, earlier: [Text], inventory: Path) {
+  pictures = earlier.filter(name => name.lower_ascii().ends_with(".svg"))
+  if not pictures.any(name => may_be_inventory(sheet_path(folder, name), inventory)) { return }
+  for at in 0..site.racks.size {
+    for sheet in sheets.draw(site, at, paper) {
+      refuse_if_inventory(sheet_path(folder, sheet.file_name), sheet.file_name, inventory)
+    }
+  }
+}
+
+// The path is checked again just before the save, which is what the claim in `run` rests on.
+fn save_sheet(sheet: Sheet, folder: Path, inventory: Path) {
+  path = sheet_path(folder, sheet.file_name)
+  refuse_if_inventory(path, sheet.file_name, inventory)
+  io.save(path, sheet.drawing.svg())
+  announce(sheet.file_name)
+}
+
+// A rack may need fewer sheets than it did, and an old one mustn't be printed with the rest.
+fn warn_of_old_sheets(rack: Rack, saved: [Sheet], earlier: [Text]) {
+  saved_names = Set.of(saved.map(sheet => sheet.file_name))
+  for name in earlier {
+    if sheets.is_sheet_name(rack, name) and not saved_names.has(name) {
+      complain("{name} is left from an earlier run, and is out of date")
+    }
+  }
+}
+
 fn save_sheets(site: Site, inventory: Path, folder: Path, paper: Paper) {
   io.make_folders(folder)
   earlier = io.list_names(folder)
-
-  // Every sheet's path is tried before the first is saved. That means laying them all out twice, so
-  // it's skipped if no SVG file here could be the inventory.
-  pictures = earlier.filter(name => name.lower_ascii().ends_with(".svg"))
-  if pictures.any(name => may_be_inventory("{folder}/{name}", inventory)) {
-    for at in 0..site.racks.size {
-      for sheet in sheets.draw(site, at, paper) {
-        _ = sheet_path(folder, sheet.file_name, inventory)
-      }
-    }
-  }
-
+  guard_inventory(site, paper, folder, earlier, inventory)
   for at, rack in site.racks {
-    var saved = Set<Text>()
-    for sheet in sheets.draw(site, at, paper) {
-      io.save(sheet_path(folder, sheet.file_name, inventory), sheet.drawing.svg())
-      announce(sheet.file_name)
-      _ = saved.add(sheet.file_name)
-    }
-
-    // A rack may need fewer sheets than it did, and an old one mustn't be printed with the rest.
-    for name in earlier {
-      if sheets.is_sheet_name(rack, name) and not saved.has(name) {
-        complain("{name} is left from an earlier run, and is out of date")
-      }
-    }
+    drawn = sheets.draw(site, at, paper)
+    for sheet in drawn { save_sheet(sheet, folder, inventory) }
+    warn_of_old_sheets(rack, drawn, earlier)
   }
 }
 
