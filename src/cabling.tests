@@ -1,5 +1,5 @@
+import ./acceptance
 import ./leads
-import ./placement
 
 const devices = """
   rack A height=6 depth=600
@@ -14,7 +14,7 @@ const devices = """
 
 // The cables as label, rack.device:socket and the same for the other end, or else the problems.
 fn outcome(text: Str) -> List<Text> {
-  accepted = placement.site_in(text) catch refusal {
+  accepted = acceptance.site_in(text) catch refusal {
     return refusal.problems.map(problem => "{problem.line}: {problem.message}")
   }
 
@@ -188,7 +188,7 @@ test "just the cables that the model finds faulty are named, each at its line" (
   }
 
   var named = List<Text>()
-  _ = placement.site_in(job.text()) catch refusal {
+  _ = acceptance.site_in(job.text()) catch refusal {
     for problem in refusal.problems {
       named.push_unique("{problem.line}: {problem.message.cut(':').0}")
     }

@@ -1,9 +1,9 @@
-import ./placement
+import ./acceptance
 import ./sheet_tests/reading
 
 // The face of the first of these devices, in the front view of a 42U rack on A3.
 fn front_face(devices: Str) -> Face {
-  racks = placement.site_in("rack A height=42 depth=600\n{devices}").racks
+  racks = acceptance.site_in("rack A height=42 depth=600\n{devices}").racks
   frame = Frame(racks[0].cabinet, :front, Rect { x: 0.0, y: 0.0, width: 116.0, height: 366.0 })
   sightings = view.look(racks[0], :front)
   seen = sightings.first_where(seen => seen.device.line == 2) else panic("no device")

@@ -41,6 +41,9 @@ pub data Listing { cabinet: Cabinet, line: Int, items: List<Item>, bundles: List
 
 pub data Problem { line: Int, message: Text }
 
+// Why an inventory, or one rack of it, wasn't accepted.
+pub data Refusal { problems: List<Problem> }
+
 // A mistake in the line that's being read.
 data Mistake { message: Text }
 

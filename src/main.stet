@@ -3,9 +3,10 @@ import cli
 import file_details
 import io
 import system
+import ./acceptance
+import ./inventory { Refusal }
 import ./page { Paper }
 import ./patch
-import ./placement { Refusal }
 import ./rack { Rack }
 import ./report
 import ./sheets { Sheet }
@@ -13,8 +14,8 @@ import ./site { Site }
 
 // Nothing is saved unless the whole inventory was accepted, and no file is changed in any other
 // way.
-claim before io.save(_, _, _) { placement.site_in returned _ }
-claim before io.make_folders(_, _) { placement.site_in returned _ }
+claim before io.save(_, _, _) { acceptance.site_in returned _ }
+claim before io.make_folders(_, _) { acceptance.site_in returned _ }
 claim never uses files except [files.read, io.save, io.make_folders]
 
 // Draws front, rear and side views of equipment racks, down to each socket.
@@ -38,7 +39,7 @@ fn complain(message: Str) { Log.line("racksheets: {system.unquoted_line(message)
 
 fn read_site(inventory: Path) -> Site {
   text = io.read_text(inventory) catch cause { fail Unreadable { cause } }
-  placement.site_in(text)
+  acceptance.site_in(text)
 }
 
 // Console.print would end the program at a closed pipe, and leave old sheets among the new.

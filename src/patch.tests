@@ -1,5 +1,5 @@
+import ./acceptance
 import ./leads { Job, Wanted, rack_names }
-import ./placement
 
 fn expect_true_list(job: Job) {
   expected = List.filled_by(job.plans.size, rack => {
@@ -7,7 +7,7 @@ fn expect_true_list(job: Job) {
     "Rack {rack_names[rack]}\n{if rows.is_empty() { "No cables." } else { rows.join("\n") }}"
   })
 
-  expect text(placement.site_in(job.text())) == expected.join("\n\n")
+  expect text(acceptance.site_in(job.text())) == expected.join("\n\n")
 }
 
 test "the list of two busy racks is the model's" {
@@ -30,7 +30,7 @@ test "a cable line may be in a rack that has neither end, and a chosen offset ge
       face 1 lc
       back 1 lc
     """
-  expect text(placement.site_in(inventory)) == """
+  expect text(acceptance.site_in(inventory)) == """
     Rack A
     No cables.
 

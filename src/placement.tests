@@ -1,9 +1,10 @@
+import ./acceptance { site_in }
 import ./geometry { Span }
 import ./samples { Sketch, cell_width }
 import ./wording { across_text, units_text }
 
 // Where each device of a 3U rack ends up, or else the problems.
-fn outcome(devices: [Str]) -> Text {
+pub fn outcome(devices: [Str]) -> Text {
   text = "rack A height=3 depth=600\n" + devices.map(device => "device {device}").join("\n")
   accepted = site_in(text) catch refusal {
     return refusal.problems.map(problem => problem.message).join("; ")
@@ -159,21 +160,4 @@ test "each way that a device sticks out is named at its line, with its depth fir
 test "a device with no level that's too deep and too high only finds no room" {
   expect outcome(["s height=4 depth=700"])
     == "'s' (4U, 450 mm wide, 700 mm deep) finds no room at the front of rack 'A'"
-}
-
-test "a device whose face and back share a number is refused, and one whose panels only meet isn't" {
-  rows = "\nface 4 lc\nback 2 lc"
-  (back_from, shared) = each((3, ""), (4, "5"), (5, "5-6"), (7, "7-8"), (8, "8"), (9, ""))
-  expect outcome(["a height=1 depth=50 face-from=5 back-from={back_from}{rows}"])
-    == if shared.is_empty() {
-      "U1 full width"
-    } else {
-      "'a' would have {shared} on both its face and its back. Change face-from or back-from"
-    }
-}
-
-test "a panel with no sockets shares no number" {
-  row = each("face 4 lc", "back 4 lc")
-  settings = each("face-from=1 back-from=2", "face-from=2 back-from=1", "back-from=1")
-  expect outcome(["a height=1 depth=50 {settings}\n{row}"]) == "U1 full width"
 }

@@ -1,5 +1,5 @@
 // Reads the lists back from their words, and compares them with the inventory.
-import ./placement
+import ./acceptance
 import ./plans { Plan, Port, Wishes }
 
 fn number(text: Str) -> Int { text.to_int() else panic("not a number: {text}") }
@@ -70,7 +70,7 @@ fn expect_true_devices(plan: Plan, rows: [List<Text>]) {
 }
 
 fn expect_true_lists(plan: Plan) {
-  racks = placement.site_in(plan.text()).racks
+  racks = acceptance.site_in(plan.text()).racks
   expect_true_spaces(plan, space_rows(racks[0]))
   expect_true_devices(plan, device_rows(racks[0]).map(row => row.map(cell => cell.text())))
 

@@ -1,4 +1,4 @@
-import ./placement
+import ./acceptance
 import ./samples { Sketches, cell_depth, cell_width, fills, grid_size }
 
 // Follows a line of sight into the grid. Returns the first device that it meets, and how many cells
@@ -54,7 +54,7 @@ test "each spot shows what a line of sight meets first, ghosted if it's far in" 
 
 test "each end of the rack shows the panel that points to it" {
   text = "rack A height=1 depth=600\ndevice a height=1 depth=50 side=rear\nface 2 c13\nback 1 c14"
-  racks = placement.site_in(text).racks
+  racks = acceptance.site_in(text).racks
   device = racks[0].devices[0]
   expect sockets_toward(device, :rear).map(socket => socket.number) == [1, 2]
   expect sockets_toward(device, :front).map(socket => socket.number) == [3]

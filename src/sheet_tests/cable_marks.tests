@@ -1,8 +1,8 @@
 // The sockets that are filled in because they have a cable.
+import /src/acceptance
 import /src/drawing { Mark }
 import /src/leads { Job, Wanted }
 import /src/page { Paper }
-import /src/placement
 import /src/sheets { draw }
 import ./legibility { expect_legible }
 import ./reading { label_of, numbered_in, sheets_of, socket_labels, symbol_of }
@@ -20,7 +20,7 @@ fn is_dark_socket(mark: Mark) -> Bool {
 // Wherever a socket has its number, it's dark if it has a cable and pale if not, and the number is
 // the opposite.
 fn expect_true_marks(job: Job, paper: Paper) {
-  site = placement.site_in(job.text())
+  site = acceptance.site_in(job.text())
   expect_legible(site, paper)
   for rack in 0..job.plans.size {
     ends = job.leads.flat_map(lead => [lead.from, lead.to].filter(jack => jack.rack == rack))
@@ -80,6 +80,6 @@ test "a rack without a cable has the same sheets, whatever the others have" (
     leads: job.leads.filter(lead => lead.from.rack == 0 and lead.to.rack == 0),
   }
 
-  bare = placement.site_in(Job { ..job, leads: [] }.text())
-  expect draw(placement.site_in(in_first.text()), 1, paper) == draw(bare, 1, paper)
+  bare = acceptance.site_in(Job { ..job, leads: [] }.text())
+  expect draw(acceptance.site_in(in_first.text()), 1, paper) == draw(bare, 1, paper)
 }

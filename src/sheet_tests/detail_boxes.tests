@@ -1,14 +1,14 @@
 // The detail boxes: how large they are, how a panel is cut up, and where they go.
+import /src/acceptance
 import /src/inventory
 import /src/page { Paper }
-import /src/placement
 import /src/sheets { Sheet, draw }
 import ./legibility { enlargements, expect_boxes_enlarge, expect_legible }
 import ./reading { found, label_of, labels, sheets_of, socket_labels }
 
 test "a panel that's too wide or too tall for one box is cut into parts" {
   rows = each("face 150 lc\n", "face 2 mains\n".repeat(80))
-  site = placement.site_in("rack A height=42 depth=600\ndevice a height=1 depth=90\n{rows}")
+  site = acceptance.site_in("rack A height=42 depth=600\ndevice a height=1 depth=90\n{rows}")
   expect_legible(site, each(Paper.all))
   expect labels(draw(site, 0, :a4)[0]).any(label => label.text.starts_with("A 1/"))
 }
@@ -26,7 +26,7 @@ test "a tall, crowded panel in a short rack is enlarged" {
   sizes = enlargements(sheets_of(inventory, paper))
   expect sizes.size == rows * count
   for (in_view, in_box) in sizes { expect in_view is some(size) and size < in_box }
-  expect_legible(placement.site_in(inventory), paper)
+  expect_legible(acceptance.site_in(inventory), paper)
 }
 
 // These panels are about as large as the view can number, and as a box can hold.
@@ -56,7 +56,7 @@ test "boxes that don't fit go on further sheets" {
     inventory.add("device p{number} height=1 depth=90\nface 24 rj45\n")
   }
 
-  site = placement.site_in(inventory)
+  site = acceptance.site_in(inventory)
   expect_legible(site, :a4)
   sheets = draw(site, 0, :a4)
   expect sheets[1].file_name == "a-front-2.svg"

@@ -1,10 +1,10 @@
 // The lists on the side sheets and the patch sheets, and how their text is wrapped.
+import /src/acceptance
 import /src/drawing { Rect }
 import /src/inventory { FirstNumber }
 import /src/leads { Wanted }
 import /src/page { Paper }
 import /src/panel { Row }
-import /src/placement
 import /src/rack { Device }
 import /src/sheets { Sheet, draw }
 import ./legibility { expect_tidy_lists }
@@ -88,7 +88,7 @@ test "the patch sheets have the rack's list, with a box on each line" (
 ) {
   set_time_limit(120s)
   job = wanted.job().without_faults()
-  site = placement.site_in(job.text())
+  site = acceptance.site_in(job.text())
   for rack in 0..job.plans.size {
     sheets = draw(site, rack, paper)
     expect_tidy_patch_sheets(sheets, paper)

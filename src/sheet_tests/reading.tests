@@ -1,14 +1,14 @@
 // Reads things back from the marks on a sheet. Each thing has one reader, here, which knows it by
 // how it looks and uses none of the program's own constants.
+import /src/acceptance
 import /src/drawing { Label, Mark, Point, Rect, Style }
 import /src/lettering
 import /src/page { Paper }
-import /src/placement
 import /src/sheets { Sheet }
 
 // The sheets of the inventory's first rack.
 pub fn sheets_of(inventory: Str, paper: Paper) -> List<Sheet> {
-  sheets.draw(placement.site_in(inventory), 0, paper)
+  sheets.draw(acceptance.site_in(inventory), 0, paper)
 }
 
 pub fn side_sheet(inventory: Str) -> Sheet {

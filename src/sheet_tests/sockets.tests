@@ -1,9 +1,9 @@
 // The sockets' numbers in all three views: that each is there, can be read and is in its listed
 // place.
+import /src/acceptance
 import /src/drawing { Point, Rect }
 import /src/page { Paper }
 import /src/panel { Group, Kind, Order, Panels, Row }
-import /src/placement
 import /src/plans { Plan, Port, Wishes }
 import /src/rack { Cabinet, Device, Rack, Side }
 import /src/samples { Sketch }
@@ -103,13 +103,13 @@ test "every socket is numbered where it can be read, at any width or height" (
   paper: Paper,
 ) {
   set_time_limit(120s)
-  expect_legible(placement.site_in(plans.plan_of(wishes).text()), paper)
+  expect_legible(acceptance.site_in(plans.plan_of(wishes).text()), paper)
 }
 
 test "numbers of five digits can be read in every kind of socket" {
   rows = Kind.all.map(kind => "face 12 {kind.name}\n").join("")
   device = "device a height={each(1, 20)} depth=90 face-from=9999"
-  site = placement.site_in("rack A height=42 depth=600\n{device}\n{rows}back 2 sc")
+  site = acceptance.site_in("rack A height=42 depth=600\n{device}\n{rows}back 2 sc")
   expect_legible(site, each(Paper.all))
 }
 
