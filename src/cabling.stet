@@ -64,7 +64,7 @@ fn devices_named(listings: [Listing], home: Int, name: Str) -> List<Spot> {
 }
 
 // One end of one cable, with every device that its name fits.
-data Wanted { name: Str, spots: [Spot], socket: Int }
+data NamedEnd { name: Str, spots: [Spot], socket: Int }
 
 // A socket that was found, and how its line spelled it.
 data Found { plug: Plug, kind: Kind, text: Text }
@@ -80,14 +80,14 @@ spec fn Stock.has(self, plug: Plug) -> Bool {
   @panels[plug.rack][plug.device].has(plug.socket)
 }
 
-spec fn Wanted.is_at(self, plug: Plug) -> Bool {
+spec fn NamedEnd.is_at(self, plug: Plug) -> Bool {
   @spots.size == 1
     and @spots[0].rack == plug.rack
     and @spots[0].device == plug.device
     and @socket == plug.socket
 }
 
-fn Stock.find(self, end: Wanted) -> Found? {
+fn Stock.find(self, end: NamedEnd) -> Found? {
   claim if result is some(found) { end.is_at(found.plug) and @has(found.plug) }
 
   [Spot { rack, device }] = end.spots else return none
@@ -101,7 +101,7 @@ fn Stock.find(self, end: Wanted) -> Found? {
   }
 }
 
-fn Stock.why_missing(self, end: Wanted) -> Text {
+fn Stock.why_missing(self, end: NamedEnd) -> Text {
   match end.spots {
     [] => "'{end.name}' is neither a device in this rack nor RACK/DEVICE for one in any rack"
     [spot] if @panels[spot.rack][spot.device].is_on_both(end.socket) =>
@@ -135,7 +135,14 @@ pub type Wiring {
 
 // A faulty cable still takes its label and its sockets, so that mending it uncovers nothing new.
 // Returns whether both sockets were found.
-fn Wiring.add(edit self, stock: Stock, label: Str, line: Int, from: Wanted, to: Wanted) -> Bool {
+fn Wiring.add(
+  edit self,
+  stock: Stock,
+  label: Str,
+  line: Int,
+  from: NamedEnd,
+  to: NamedEnd,
+) -> Bool {
   // The cable is either added as it was wanted, or reported.
   claim if @problems.is_empty() {
     result
@@ -175,7 +182,7 @@ fn Wiring.add(edit self, stock: Stock, label: Str, line: Int, from: Wanted, to: 
   first is not none and second is not none
 }
 
-fn Wiring.end_fault(self, stock: Stock, end: Wanted, found: Found?) -> Text? {
+fn Wiring.end_fault(self, stock: Stock, end: NamedEnd, found: Found?) -> Text? {
   socket = found else return stock.why_missing(end)
   booking = try @bookings.get(socket.plug)
   "{socket.text} already has cable '{booking.label}' (line {booking.line})"
@@ -256,8 +263,8 @@ fn Wiring.add_bundle(edit self, stock: Stock, home: Int, bundle: Bundle) {
         }
     }
 
-    first = Wanted { name: from.name, spots: from_spots, socket: from.socket + step }
-    second = Wanted { name: to.name, spots: to_spots, socket: to.socket + step }
+    first = NamedEnd { name: from.name, spots: from_spots, socket: from.socket + step }
+    second = NamedEnd { name: to.name, spots: to_spots, socket: to.socket + step }
     are_found = @add(stock, label_at(bundle, step), line, first, second)
     if not are_found and step >= always_checked { return }
   }

@@ -175,11 +175,11 @@ test "a range may be as long as its devices allow, and an endless one is soon re
 }
 
 test "just the cables that the model finds faulty are named, each at its line" (
-  wanted: leads.Wanted,
+  wishes: leads.JobWishes,
   label_count: u8,
 ) {
   set_time_limit(120s)
-  var job = wanted.job(), expected = List<Text>()
+  var job = wishes.job(), expected = List<Text>()
   first_line = job.text().count("\n") - job.leads.size + 1
   for at in 0..job.leads.size {
     job.leads[at].label = "L{at % (Int(label_count) + 1)}"

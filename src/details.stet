@@ -1,7 +1,7 @@
 // Detail boxes, which enlarge the panels that are crowded or hidden in an elevation.
 import ./drawing { Label, Mark, Point, Rect, Style, faint_ink, ink, rounded }
 import ./elevation { device_style }
-import ./faces { Obstacle }
+import ./head_on { Obstacle }
 import ./lettering { fitted, smallest_size, width_of }
 import ./panel { Socket }
 import ./plate
@@ -176,11 +176,11 @@ fn draw(part: Part, box: Rect) -> List<Mark> {
     height: title_height,
   }
 
-  face = Rect { ..bar, y: bar.bottom(), height: box.height - title_height - padding }
+  surface = Rect { ..bar, y: bar.bottom(), height: box.height - title_height - padding }
   var marks = leader(pointer, Point { x: box.x, y: bar.center().y })
   marks.push(:box(box, Style { stroke: accent, line_width: 0.3, corner: 1.5 }))
-  marks.push(:box(face, device_style(device.side, false)))
-  layout = plate.centered(part.sockets, part.scale, face.center())
+  marks.push(:box(surface, device_style(device.side, false)))
+  layout = plate.centered(part.sockets, part.scale, surface.center())
   marks.extend(plate.draw(device.name, part.sockets, part.subject.cabled, layout, false, []).marks)
   marks + title(part, bar)
 }

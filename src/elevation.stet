@@ -4,7 +4,7 @@ import ./geometry { Span, opening_width }
 import ./lettering { fitted, smallest_size }
 import ./rack { Cabinet, Rack, Side }
 import ./space
-import ./view { Patch, Sighting, Viewpoint }
+import ./view { Region, Sighting, Viewpoint }
 import ./wording { name_text }
 
 const unit_millimetres = 44.45
@@ -54,9 +54,9 @@ fn Frame.band(self, units: Span) -> Rect {
   Rect { ..@opening, y, height: F64(units.length()) * @unit_height }
 }
 
-pub fn Frame.rect(self, patch: Patch) -> Rect {
-  x = @opening.x + F64(patch.run.start) * @scale_across
-  Rect { ..@band(patch.units), x, width: F64(patch.run.length()) * @scale_across }
+pub fn Frame.rect(self, region: Region) -> Rect {
+  x = @opening.x + F64(region.run.start) * @scale_across
+  Rect { ..@band(region.units), x, width: F64(region.run.length()) * @scale_across }
 }
 
 pub fn Frame.name_size(self) -> F64 { (@unit_height * 0.28).clamp(smallest_size, 3.6) }
@@ -132,6 +132,6 @@ pub fn name_label(seen: Sighting, room: Rect, size: F64) -> Label {
 }
 
 // The part of a device that has the most room for its name, or none if all of it is hidden.
-pub fn widest_visible(seen: Sighting) -> Patch? {
+pub fn widest_visible(seen: Sighting) -> Region? {
   seen.visible.max_by(part => (part.run.length(), part.units.end))
 }

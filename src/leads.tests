@@ -12,7 +12,7 @@ pub data Jack { rack: Int, entry: Entry, number: Int, kind: Kind, end: Side }
 pub data Lead { label: Text, from: Jack, to: Jack }
 
 // Each cable is two positions among all the sockets.
-pub data Wanted { first: Wishes, second: Wishes, picks: List<(u16, u16)> } where picks.size <= 30
+pub data JobWishes { first: Wishes, second: Wishes, picks: List<(u16, u16)> } where picks.size <= 30
 
 pub data Job { plans: List<Plan>, leads: List<Lead> }
 
@@ -46,7 +46,7 @@ pub fn job_of(plans: [Plan], picks: [(u16, u16)]) -> Job {
   job
 }
 
-pub fn Wanted.job(self) -> Job {
+pub fn JobWishes.job(self) -> Job {
   job_of([plans.plan_of(@first), plans.plan_of(@second)], @picks)
 }
 

@@ -58,19 +58,19 @@ pub fn fitted(label: Label, room: F64) -> Label {
 }
 
 // Text that may be wrapped. `name` is the user's own, and may break anywhere. The program's
-// `detail` follows it, and has the numbers that must stay whole.
-pub data Phrase { name: Text = "", detail: Text = "" } where detail.is_ascii()
+// `facts` follow it, and have the numbers that must stay whole.
+pub data Phrase { name: Text = "", facts: Text = "" } where facts.is_ascii()
 
-pub fn Phrase.text(self) -> Text { @name + @detail }
+pub fn Phrase.text(self) -> Text { @name + @facts }
 
 const digits = ascii_set("0123456789")
 
-// What a line can't break inside: each character, and each whole number of the detail.
+// What a line can't break inside: each character, and each whole number of the facts.
 fn Phrase.pieces(self) -> List<Str> {
   var pieces = unicode.graphemes(@name).list(), start = 0
-  while start < @detail.size {
-    end = max(@detail.skip(start, digits), start + 1)
-    pieces.push(@detail[start..end])
+  while start < @facts.size {
+    end = max(@facts.skip(start, digits), start + 1)
+    pieces.push(@facts[start..end])
     start = end
   }
 

@@ -18,8 +18,8 @@ test "a fitted label fits, and can be read" (text: Text, room: u8) {
 }
 
 expect wrapped(Phrase { name: "core switch one" }, 2.0, 12.0) == ["core switch ", "one"]
-expect wrapped(Phrase { name: "1234567", detail: ":4810" }, 2.0, 6.0) == ["12345", "67:", "4810"]
-expect wrapped(Phrase { detail: "9999-10002" }, 2.0, 1.0) == ["9999", "-", "10002"]
+expect wrapped(Phrase { name: "1234567", facts: ":4810" }, 2.0, 6.0) == ["12345", "67:", "4810"]
+expect wrapped(Phrase { facts: "9999-10002" }, 2.0, 1.0) == ["9999", "-", "10002"]
 
 test "wrapping loses nothing" (text: Text, room: u8) {
   expect wrapped(Phrase { name: text }, 2.0, F64(room) / 4.0).join("") == text

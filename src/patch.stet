@@ -112,15 +112,15 @@ fn end_phrase(site: Site, home: Int, plug: Plug) -> Phrase {
   star = if device.is_place_chosen { "*" } else { "" }
   Phrase {
     name: "{rack}{device.name}",
-    detail: ":{plug.socket} ({units_text(device.units)}{star} {facing(site, plug).name})",
+    facts: ":{plug.socket} ({units_text(device.units)}{star} {facing(site, plug).name})",
   }
 }
 
 // The labels of a range end in the number of a socket, as P-48 does.
 fn label_phrase(cable: Cable) -> Phrase {
   for plug in [cable.from, cable.to] {
-    detail = "-{plug.socket}"
-    if cable.label.strip_suffix(detail) is some(name) { return Phrase { name, detail } }
+    facts = "-{plug.socket}"
+    if cable.label.strip_suffix(facts) is some(name) { return Phrase { name, facts } }
   }
 
   Phrase { name: cable.label }

@@ -1,5 +1,5 @@
 import ./acceptance
-import ./leads { Job, Wanted, rack_names }
+import ./leads { Job, JobWishes, rack_names }
 
 fn expect_true_list(job: Job) {
   expected = List.filled_by(job.plans.size, rack => {
@@ -16,9 +16,9 @@ test "the list of two busy racks is the model's" {
   expect_true_list(job)
 }
 
-test "the list is the model's" (wanted: Wanted) {
+test "the list is the model's" (wishes: JobWishes) {
   set_time_limit(120s)
-  expect_true_list(wanted.job().without_faults())
+  expect_true_list(wishes.job().without_faults())
 }
 
 test "a cable line may be in a rack that has neither end, and a chosen offset gets a star" {

@@ -23,9 +23,9 @@ pub spec fn is_built_from(rack: Rack, listing: Listing) -> Bool {
   rack.cabinet == listing.cabinet and are_the_items(rack.devices, listing.items)
 }
 
-data Arrangement { devices: List<Device>, left_over: List<Item> }
+data Placement { devices: List<Device>, left_over: List<Item> }
 
-fn arrange(listing: Listing) -> Arrangement {
+fn place_items(listing: Listing) -> Placement {
   claim if result.left_over.is_empty() { are_the_items(result.devices, listing.items) }
   claim result.left_over.is_empty() == every place in choose_places(listing) { place is not none }
   claim if result.left_over.is_empty() and all_fit(listing.cabinet, choose_places(listing)) {
@@ -52,7 +52,7 @@ fn arrange(listing: Listing) -> Arrangement {
     }
   }
 
-  Arrangement { devices, left_over }
+  Placement { devices, left_over }
 }
 
 // Every given position fits, and each device that was left open has room among the others.
@@ -74,7 +74,7 @@ pub fn build(listing: Listing) -> Rack {
     names_every_clash(refusal.problems, listing.cabinet, listing.items)
   }
 
-  Arrangement { devices, left_over } = arrange(listing)
+  Placement { devices, left_over } = place_items(listing)
   if left_over.is_empty() {
     { return Rack(listing.cabinet, devices) } catch _ {}
   }

@@ -95,17 +95,18 @@ fn choices(sketch: Sketch, has_align: Bool) -> List<Device> {
   })
 }
 
-type Wanted = List<(Sketch, Bool)> where it.size <= 6
+// Each is a device, and whether its line gives its align.
+type Drafts = List<(Sketch, Bool)> where it.size <= 6
 
 // The rack is a unit lower than the grid, so some devices stick out.
-test "two devices are said to clash exactly if they can't be put apart" (wanted: Wanted) {
+test "two devices are said to clash exactly if they can't be put apart" (drafts: Drafts) {
   var text = "rack A height=5 depth=600\n", expected = List<Text>()
-  for at, (sketch, has_align) in wanted {
+  for at, (sketch, has_align) in drafts {
     Device { units, across, depth, side, .. } = sketch.device()
     text.add("device d{at} at={units.start} height={units.length()} width={across.length()} ")
     text.add("depth={depth} side={side.name}")
     text.add(if has_align { " align={across.start}\n" } else { "\n" })
-    for earlier, (other, other_has_align) in wanted[..at] {
+    for earlier, (other, other_has_align) in drafts[..at] {
       is_certain = choices(sketch, has_align)
         .all(a => choices(other, other_has_align).all(b => samples.share_a_cell(a, b)))
       if is_certain { expected.push("'d{at}' clashes with 'd{earlier}'") }
@@ -126,11 +127,11 @@ test "two devices are said to clash exactly if they can't be put apart" (wanted:
 // The rack is a unit lower and a cell shallower than the grid, so devices stick out either way or
 // both, among others that clash.
 test "each way that a device sticks out is named at its line, with its depth first" (
-  wanted: Wanted,
+  drafts: Drafts,
   lacks_level: Bool,
 ) {
   var text = "rack A height=5 depth=500\n", expected = List<(Int, Text)>()
-  for at, (sketch, has_align) in wanted {
+  for at, (sketch, has_align) in drafts {
     Device { units, across, depth, side, .. } = sketch.device()
     has_level = at > 0 or not lacks_level
     text.add(

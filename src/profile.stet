@@ -4,7 +4,7 @@ import ./elevation { Frame, cap_height, device_style, name_label, widest_visible
 import ./geometry { Span }
 import ./lettering { Phrase, fitted, smallest_size, width_of, wrapped }
 import ./rack { Cabinet, Side }
-import ./view { Patch, Sighting }
+import ./view { Region, Sighting }
 import ./wording { name_text, numbers_text }
 
 // Millimetres from the front rails, along the bottom of the frame.
@@ -39,7 +39,7 @@ fn socket_bars(rect: Rect, seen: Sighting) -> List<Mark> {
 // The empty stretch of one unit that's next to a device's back. If another device faces it there,
 // they get half each.
 fn gap_behind(frame: Frame, seen: Sighting, unit: Int, all: [Sighting]) -> Rect {
-  own = frame.rect(Patch { ..seen.outline, units: Span { start: unit, end: unit + 1 } })
+  own = frame.rect(Region { ..seen.outline, units: Span { start: unit, end: unit + 1 } })
   var width = frame.opening.width - own.width
   for other in all {
     if not other.outline.units.has(unit) { continue }
@@ -55,7 +55,7 @@ fn gap_behind(frame: Frame, seen: Sighting, unit: Int, all: [Sighting]) -> Rect 
 }
 
 // The socket numbers at one end of a device, or no text if that end has none or is hidden.
-fn numbers_label(seen: Sighting, part: Patch, end: Side, room: Rect) -> Label {
+fn numbers_label(seen: Sighting, part: Region, end: Side, room: Rect) -> Label {
   is_front = end is :front
   shows = if is_front {
     part.run.start == seen.outline.run.start

@@ -37,13 +37,13 @@ pub fn list_order(device: Device) -> (Int, Int, Int) {
 pub fn device_rows(rack: Rack) -> List<List<Phrase>> {
   ordered = rack.devices.sorted_by(device => list_order(device))
   ordered.map(device => [
-    Phrase { detail: units_text(device.units) },
+    Phrase { facts: units_text(device.units) },
     Phrase { name: name_text(device) },
-    Phrase { detail: across_text(device.across) },
-    Phrase { detail: "{device.depth} mm" },
-    Phrase { detail: device.side.name },
-    Phrase { detail: numbers_text(view.sockets_toward(device, :front)) },
-    Phrase { detail: numbers_text(view.sockets_toward(device, :rear)) },
+    Phrase { facts: across_text(device.across) },
+    Phrase { facts: "{device.depth} mm" },
+    Phrase { facts: device.side.name },
+    Phrase { facts: numbers_text(view.sockets_toward(device, :front)) },
+    Phrase { facts: numbers_text(view.sockets_toward(device, :rear)) },
   ])
 }
 

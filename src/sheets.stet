@@ -2,7 +2,7 @@
 import ./details { Subject }
 import ./drawing { Drawing, Mark, Point, Rect }
 import ./elevation { Frame }
-import ./faces
+import ./head_on
 import ./lettering { Phrase }
 import ./page { Content, Paper, SheetKind }
 import ./patch
@@ -19,21 +19,21 @@ pub data Sheet { file_name: Text, kind: SheetKind, drawing: Drawing }
 const gutter = 11.0
 
 // Where a sheet has its rack, and the column for its detail boxes or its lists.
-data Arrangement { frame: Frame, column: Rect }
+data BodySplit { frame: Frame, column: Rect }
 
 // The column is beside the rack, unless the rack is so short that it can be much larger above it.
-fn arrange(cabinet: Cabinet, from: Viewpoint, body: Rect) -> Arrangement {
+fn split_body(cabinet: Cabinet, from: Viewpoint, body: Rect) -> BodySplit {
   at_left = Frame(cabinet, from, Rect { ..body, width: body.width * 0.44 })
   top_room = Rect { ..body, width: body.width * 0.8, height: body.height * 0.6 }
   on_top = Frame(cabinet, from, top_room)
   if on_top.unit_height < at_left.unit_height * 1.3 {
     x = at_left.outside().right() + gutter
-    return Arrangement { frame: at_left, column: Rect { ..body, x, width: body.right() - x } }
+    return BodySplit { frame: at_left, column: Rect { ..body, x, width: body.right() - x } }
   }
 
   y = on_top.outside().bottom() + gutter / 2.0
   centered = Rect { ..on_top.opening, x: body.center().x - on_top.opening.width / 2.0 }
-  Arrangement {
+  BodySplit {
     frame: Frame { ..on_top, opening: centered },
     column: Rect { ..body, y, height: body.bottom() - y },
   }
@@ -46,15 +46,15 @@ fn end_pages(
   body: Rect,
 ) -> List<List<Mark>> {
   from: Viewpoint = if end is :front { :front } else { :rear }
-  Arrangement { frame, column } = arrange(rack.cabinet, from, body)
+  BodySplit { frame, column } = split_body(rack.cabinet, from, body)
   var marks = frame.marks(rack, from), subjects = List<Subject>()
   for seen in view.look(rack, from) {
     sockets = view.sockets_toward(seen.device, end)
     numbers = sockets.map(socket => socket.number)
     cabled = Set.of(numbers.filter(number => cabled_sockets.has((seen.device.line, number))))
-    face = faces.draw(frame, seen, sockets, cabled)
-    marks.extend(face.marks)
-    if face.obstacle is some(obstacle) {
+    drawn = head_on.draw(frame, seen, sockets, cabled)
+    marks.extend(drawn.marks)
+    if drawn.obstacle is some(obstacle) {
       pointer = Point { x: frame.outside().right(), y: frame.rect(seen.outline).center().y }
       subjects.push(Subject {
         device: seen.device,
@@ -72,14 +72,14 @@ fn end_pages(
 }
 
 fn side_pages(rack: Rack, body: Rect) -> List<List<Mark>> {
-  Arrangement { frame, column } = arrange(rack.cabinet, :side, body)
+  BodySplit { frame, column } = split_body(rack.cabinet, :side, body)
   marks = frame.marks(rack, :side) + profile.draw(frame, rack.cabinet, view.look(rack, :side))
   spaces = report.space_rows(rack)
   lists = [
     Table {
       title: if spaces.is_empty() { "No free space" } else { "Free spaces, by usable depth" },
       headings: report.space_headings,
-      rows: spaces.map(row => row.map(detail => Phrase { detail })),
+      rows: spaces.map(row => row.map(facts => Phrase { facts })),
     },
     Table {
       title: "Devices and their socket numbers",
@@ -101,7 +101,7 @@ fn patch_pages(rack: Rack, lines: [patch.Line], body: Rect) -> List<List<Mark>> 
   lists.push(Table {
     title: "Cables",
     headings: ["Label", "From", "To", "Length"],
-    rows: lines.map(line => [line.label, line.near, line.far, Phrase { detail: line.length }]),
+    rows: lines.map(line => [line.label, line.near, line.far, Phrase { facts: line.length }]),
     has_tick_boxes: true,
   })
 

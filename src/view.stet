@@ -7,18 +7,18 @@ import ./rack { Cabinet, Device, Rack, Side }
 pub type Viewpoint = front | rear | side
 
 // A rectangle in a view. `run` is in millimetres from the viewer's left.
-pub data Patch { run: Span, units: Span }
+pub data Region { run: Span, units: Span }
 
-pub fn Patch.overlaps(self, other: Patch) -> Bool {
+pub fn Region.overlaps(self, other: Region) -> Bool {
   @run.overlaps(other.run) and @units.overlaps(other.units)
 }
 
-pub fn Patch.area_shared_with(self, other: Patch) -> Int {
+pub fn Region.area_shared_with(self, other: Region) -> Int {
   if not @overlaps(other) { return 0 }
   @run.shared_with(other.run).length() * @units.shared_with(other.units).length()
 }
 
-spec fn Patch.has(self, x: Int, unit: Int) -> Bool {
+spec fn Region.has(self, x: Int, unit: Int) -> Bool {
   @run.start <= x < @run.end and @units.start <= unit < @units.end
 }
 
@@ -26,7 +26,7 @@ pub fn width_seen(cabinet: Cabinet, from: Viewpoint) -> Int {
   if from is :side { cabinet.depth } else { opening_width }
 }
 
-pub fn project(volume: Volume, from: Viewpoint) -> Patch {
+pub fn project(volume: Volume, from: Viewpoint) -> Region {
   run = match from {
     :front => volume.across
     :rear => Span {
@@ -36,7 +36,7 @@ pub fn project(volume: Volume, from: Viewpoint) -> Patch {
     :side => volume.along
   }
 
-  Patch { run, units: volume.units }
+  Region { run, units: volume.units }
 }
 
 // A millimetre that's so far from the left at the front is as far from the right at the rear.
@@ -54,41 +54,41 @@ fn distance(cabinet: Cabinet, volume: Volume, from: Viewpoint) -> Int {
   }
 }
 
-// The parts of `patch` that are above, below, left and right of `cover`.
-fn without(patch: Patch, cover: Patch) -> List<Patch> {
+// The parts of `region` that are above, below, left and right of `cover`.
+fn without(region: Region, cover: Region) -> List<Region> {
   claim every x: Int {
     every unit: Int {
-      shows(result, x, unit) == (patch.has(x, unit) and not cover.has(x, unit))
+      shows(result, x, unit) == (region.has(x, unit) and not cover.has(x, unit))
     }
   }
 
-  if not patch.overlaps(cover) { return [patch] }
+  if not region.overlaps(cover) { return [region] }
 
-  Patch { run, units } = patch
+  Region { run, units } = region
   level = units.shared_with(cover.units)
-  var parts = List<Patch>()
+  var parts = List<Region>()
   if level.end < units.end {
-    parts.push(Patch { run, units: Span { start: level.end, end: units.end } })
+    parts.push(Region { run, units: Span { start: level.end, end: units.end } })
   }
 
   if units.start < level.start {
-    parts.push(Patch { run, units: Span { start: units.start, end: level.start } })
+    parts.push(Region { run, units: Span { start: units.start, end: level.start } })
   }
 
   if run.start < cover.run.start {
-    parts.push(Patch { run: Span { start: run.start, end: cover.run.start }, units: level })
+    parts.push(Region { run: Span { start: run.start, end: cover.run.start }, units: level })
   }
 
   if cover.run.end < run.end {
-    parts.push(Patch { run: Span { start: cover.run.end, end: run.end }, units: level })
+    parts.push(Region { run: Span { start: cover.run.end, end: run.end }, units: level })
   }
 
   parts
 }
 
-pub proof fn only_the_cover_is_removed(patch: Patch, cover: Patch, x: Int, unit: Int) {
-  claim without(patch, cover).any(part => part.has(x, unit))
-    == (patch.has(x, unit) and not cover.has(x, unit))
+pub proof fn only_the_cover_is_removed(region: Region, cover: Region, x: Int, unit: Int) {
+  claim without(region, cover).any(part => part.has(x, unit))
+    == (region.has(x, unit) and not cover.has(x, unit))
 }
 
 // Equipment that's further in than this can't be reached from the viewer's side, and is ghosted.
@@ -97,16 +97,16 @@ const reach = 150
 // One device in a view.
 pub data Sighting {
   device: read Device,
-  outline: Patch,
+  outline: Region,
   is_ghost: Bool,
-  covers: List<Patch>,   // The outlines of the nearer devices that hide some of it.
-  visible: List<Patch>,  // What they leave of it.
+  covers: List<Region>,   // The outlines of the nearer devices that hide some of it.
+  visible: List<Region>,  // What they leave of it.
 }
 
 // The device's own units, and its own width or depth, measured from the viewer's left.
-spec fn is_outline(patch: Patch, cabinet: Cabinet, device: Device, from: Viewpoint) -> Bool {
-  Span { start, end } = patch.run
-  patch.units == device.units and match from {
+spec fn is_outline(region: Region, cabinet: Cabinet, device: Device, from: Viewpoint) -> Bool {
+  Span { start, end } = region.run
+  region.units == device.units and match from {
     :front => start == device.across.start and end == device.across.end
     :rear =>
       opening_width - start == device.across.end and opening_width - end == device.across.start
@@ -140,18 +140,18 @@ spec fn is_unobstructed(
   }
 }
 
-spec fn shows(parts: [Patch], x: Int, unit: Int) -> Bool {
+spec fn shows(parts: [Region], x: Int, unit: Int) -> Bool {
   any part in parts { part.has(x, unit) }
 }
 
-fn uncovered(outline: Patch, covers: [Patch]) -> List<Patch> {
+fn uncovered(outline: Region, covers: [Region]) -> List<Region> {
   claim every x: Int {
     every unit: Int {
       shows(result, x, unit) == (outline.has(x, unit) and not shows(covers, x, unit))
     }
   }
 
-  var visible: List<Patch> = [outline]
+  var visible: List<Region> = [outline]
   for cover in covers { visible = visible.flat_map(part => without(part, cover)) }
 
   visible

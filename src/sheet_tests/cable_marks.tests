@@ -1,7 +1,7 @@
 // The sockets that are filled in because they have a cable.
 import /src/acceptance
 import /src/drawing { Mark }
-import /src/leads { Job, Wanted }
+import /src/leads { Job, JobWishes }
 import /src/page { Paper }
 import /src/sheets { draw }
 import ./legibility { expect_legible }
@@ -51,9 +51,9 @@ test "the sheets of two busy racks mark just the sockets that have a cable" {
   expect_true_marks(leads.busy(each(7, 42, 100)), each(Paper.all))
 }
 
-test "the sheets mark just the sockets that have a cable" (wanted: Wanted, paper: Paper) {
+test "the sheets mark just the sockets that have a cable" (wishes: JobWishes, paper: Paper) {
   set_time_limit(120s)
-  expect_true_marks(wanted.job().without_faults(), paper)
+  expect_true_marks(wishes.job().without_faults(), paper)
 }
 
 test "a socket that's too small for its number is marked in the elevation and in its box" {
@@ -70,11 +70,11 @@ test "a socket that's too small for its number is marked in the elevation and in
 }
 
 test "a rack without a cable has the same sheets, whatever the others have" (
-  wanted: Wanted,
+  wishes: JobWishes,
   paper: Paper,
 ) {
   set_time_limit(120s)
-  job = wanted.job().without_faults()
+  job = wishes.job().without_faults()
   in_first = Job {
     ..job,
     leads: job.leads.filter(lead => lead.from.rack == 0 and lead.to.rack == 0),

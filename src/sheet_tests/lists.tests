@@ -2,7 +2,7 @@
 import /src/acceptance
 import /src/drawing { Rect }
 import /src/inventory { FirstNumber }
-import /src/leads { Wanted }
+import /src/leads { JobWishes }
 import /src/page { Paper }
 import /src/panel { Row }
 import /src/rack { Device }
@@ -83,11 +83,11 @@ fn expect_tidy_patch_sheets(sheets: [Sheet], paper: Paper) {
 }
 
 test "the patch sheets have the rack's list, with a box on each line" (
-  wanted: Wanted,
+  wishes: JobWishes,
   paper: Paper,
 ) {
   set_time_limit(120s)
-  job = wanted.job().without_faults()
+  job = wishes.job().without_faults()
   site = acceptance.site_in(job.text())
   for rack in 0..job.plans.size {
     sheets = draw(site, rack, paper)
