@@ -68,8 +68,6 @@ fn clash_problem(cabinet: Cabinet, first: Item, second: Item) -> Problem? {
   Problem { line: second.line, message: "{pair}: their widths overlap by {width} mm, and {depths}" }
 }
 
-// Widths and offsets are checked as they're read, so a device that sticks out and isn't too deep
-// must be too high.
 fn sticking_out_problems(cabinet: Cabinet, item: Item) -> List<Problem> {
   device = furthest_left(item) else return []
   if cabinet.holds(device.body(cabinet)) { return [] }
@@ -78,6 +76,9 @@ fn sticking_out_problems(cabinet: Cabinet, item: Item) -> List<Problem> {
     faults.push("is {device.depth} mm deep, but rack '{cabinet.name}' has {cabinet.depth} mm")
   }
 
+  // Widths and offsets are checked as they're read, so a device that sticks out and isn't too deep
+  // is too high anyway. But an Item's type doesn't say so, and `explain` claims that any misfit
+  // gets a message. `faults.is_empty()` is here for that proof.
   if faults.is_empty() or device.units.end - 1 > cabinet.height {
     faults.push(
       "needs {units_text(device.units)}, but rack '{cabinet.name}' ends at U{cabinet.height}"

@@ -3,7 +3,7 @@ import ./fitting { all_fit, choose_places, given_places, is_as_listed, is_one_cr
 import ./inventory { Item, Listing, Refusal }
 import ./misfits { names_every_clash }
 import ./panel
-import ./rack { Device, Rack }
+import ./rack { Device, DoesNotFit, Rack }
 
 spec fn has_listed_sockets(device: Device, item: Item) -> Bool {
   panel.are_as_listed(device.panels.face, item.face, item.order)
@@ -75,8 +75,11 @@ pub fn build(listing: Listing) -> Rack {
   }
 
   Placement { devices, left_over } = place_items(listing)
+
+  // The places that were given haven't been checked yet. If they don't fit, Rack says no more than
+  // that, so the reasons are worked out below.
   if left_over.is_empty() {
-    { return Rack(listing.cabinet, devices) } catch _ {}
+    { return Rack(listing.cabinet, devices) } catch DoesNotFit {} {}
   }
 
   fail Refusal { problems: misfits.explain(listing, left_over) }

@@ -36,7 +36,7 @@ test "a device with a level is placed before one without, wherever it's listed" 
     == "U1 right half; U1 left half"
 }
 
-// NOTES.md asks whether this rack should be accepted, since 'a' could go on the right.
+// The first rack is refused, though it would fit if 'a' were on the right.
 test "a chosen place isn't moved for a later device" {
   a = "a at=1 height=1 width=half depth=100"
   b = "b at=1 height=2 width=half depth=100"

@@ -2,7 +2,8 @@
 import ./geometry { Span, Volume, opening_width }
 import ./panel { Panels }
 
-// Any number in an inventory. Four digits are far more than a real rack needs.
+// A height, a width, a depth, a level or a count of sockets, as an inventory gives it. Four digits
+// are far more than a real rack needs.
 pub type Measure = Int where 1 <= it <= 9999
 
 pub type Side = front | rear

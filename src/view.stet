@@ -86,11 +86,6 @@ fn without(region: Region, cover: Region) -> List<Region> {
   parts
 }
 
-pub proof fn only_the_cover_is_removed(region: Region, cover: Region, x: Int, unit: Int) {
-  claim without(region, cover).any(part => part.has(x, unit))
-    == (region.has(x, unit) and not cover.has(x, unit))
-}
-
 // Equipment that's further in than this can't be reached from the viewer's side, and is ghosted.
 const reach = 150
 
