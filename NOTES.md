@@ -32,8 +32,7 @@
 
 ### Places and free spaces
 - Devices with a full position are placed first, then those with only a level, and then the rest.
-  Each takes the first place with room, and nothing is moved afterward to make room for a later one.
-  A place that the program chose has a star on the sheets.
+  Each takes the first place with room.
 - A device that finds no room is reported as that, with the others at its level if it has one. It's
   only said to clash with a device that no choice of a missing `align` could get it clear of.
 - A device with an `at` that's too deep and too high gets both messages, with the depth first.
@@ -69,17 +68,15 @@
   covers the most of it. Only a device in front of it can be said to hide it. On a tie that's the
   nearest, and then the first in the inventory. Like any name, it's shortened if little of that device
   shows.
-- A name that doesn't fit its place loses its middle. The list of devices always has it in full, and
-  a patch list begins with its rack's name in full if that's too long for the heading.
 - The lists wrap long text. A name may break anywhere, even between its own digits, and a range may
   break after its dash. A unit's number is never split, and nor is the socket's number at the end of a
   label such as P-48.
-- Patch sheets count in "Sheet 2 of 5".
+- Patch sheets count in "Sheet 2 of 5". If a rack's name is too long for the heading, it's given in
+  full at the top of the list.
 
 ### Saving
-- `draw` replaces a rack's earlier sheets. It warns of any that the rack no longer needs, even its
-  first patch sheet. It doesn't warn of those of a rack that was renamed or removed, since they may
-  belong to another inventory.
+- `draw` knows an old sheet by its name alone. So it warns of a-patch.svg if rack A has no cables,
+  whatever is in that file.
 - `draw` carries on if nobody reads the names that it prints, as after `| head`.
 - A hard link to the inventory counts as the inventory. A symbolic link at a sheet's name is never
   saved through. If it leads to the inventory or out of the folder, `draw` saves no sheet at all.
